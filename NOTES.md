@@ -1,0 +1,21 @@
+# Notes
+
+## Open questions
+SPEC.md is a brief, so these were decided here. Each is the owner's to overrule.
+- **What does the equipment's log look like?** No sample was given. A recording is taken to be CSV,
+  with a row for each stretch of one pattern.
+- **Is the first frame 0 or 1?** It's 0, so that frame N is what shows once N frames have passed.
+- **Do settings need fractions, words or limits?** They're whole numbers of any size, so 3.3 V is
+  written in millivolts, and nothing stops a brightness from stepping past 100.
+- **Does a change carry over from one pass to the next?** No. Each pass is a block of its own, and
+  only a repeat's `step` makes one pass differ from another.
+
+## Rules that must always hold
+1. The length of a test is exact to the frame, however long the test is.
+2. The state reported for a frame is the one that I'd reach by playing the test from its start.
+3. Every frame is counted once, under the pattern that it shows.
+4. A setting changed inside a block has its outer value again after the block.
+5. I never wait for repeats to be unrolled to get a length, a frame or the time on each pattern,
+   however many passes they have and however deeply they nest.
+6. A folded sequence expands to exactly the recording that it came from.
+7. A mistake in my file is refused with its line, and never guessed at or rounded away.

@@ -1,0 +1,109 @@
+// Reads a sequence file. README.md describes the language.
+import big { Nat }
+import ./numbers
+import ./plan { Item, Plan, Repeat }
+import ./tokens { Mistake, Tokens, is_name }
+
+// What came before a block's opening brace.
+type Heading = sequence(name: Text) | repeat(count: Nat)
+
+// A block that hasn't been closed yet, and the items that came before it in the block around it.
+type OpenBlock { heading: Heading, line: Int, outer_items: List<Item> }
+
+// The open blocks are kept in a list, and not on the call stack, so they can nest to any depth.
+type Parser {
+  tokens: Tokens,
+  plan: Plan,
+  items: List<Item> = [],  // of the innermost open block
+  open_blocks: List<OpenBlock> = [],
+  sequences: Map<Text, Size> = Map(),  // the index of each one's block
+}
+
+pub fn parse(text: Str) -> Plan {
+  var parser = Parser { tokens: Tokens(text), plan: Plan() }
+  while not parser.tokens.is_at_end() { parser.read_statement() }
+
+  if parser.open_blocks.last() is some(block) {
+    fail Mistake { line: block.line, message: "this block is never closed" }
+  }
+
+  _ = parser.plan.add_block(take parser.items)
+  parser.plan
+}
+
+fn Parser.read_statement(edit self) {
+  if @tokens.eat("show") {
+    pattern = @read_name("a pattern's name")
+    @read_show(pattern)
+  } else if @tokens.eat("rest") {
+    @read_show("rest")
+  } else if @tokens.eat("repeat") {
+    @read_repeat()
+  } else if @tokens.eat("sequence") {
+    @read_sequence()
+  } else if @tokens.eat("run") {
+    @read_run()
+  } else if @tokens.eat("}") {
+    @close_block()
+  } else {
+    fail @tokens.unexpected("a statement, such as show, rest, repeat or run")
+  }
+}
+
+fn Parser.read_name(edit self, wanted: Str) -> Text {
+  @tokens.read(wanted, text => if is_name(text) { Text(text) } else { none })
+}
+
+fn Parser.read_show(edit self, pattern: Str) {
+  frames = @tokens.read("a number of frames", numbers.parse_count)
+  if frames.is_zero() {
+    fail @tokens.mistake("a pattern has to show for at least one frame")
+  }
+
+  @items.push(:show(pattern, frames))
+}
+
+fn Parser.read_repeat(edit self) {
+  line = @tokens.line()
+  count = @tokens.read("a number of passes", numbers.parse_count)
+  @open_block(:repeat(count), line)
+}
+
+fn Parser.read_sequence(edit self) {
+  line = @tokens.line()
+  @expect_top_level("a sequence")
+  name = @read_name("a sequence's name")
+  if @sequences.has(name) {
+    fail @tokens.mistake("the sequence \"{name}\" is already defined")
+  }
+
+  @open_block(:sequence(name), line)
+}
+
+// A sequence is only known once it's closed, so none can run itself, even by way of another.
+fn Parser.read_run(edit self) {
+  name = @read_name("a sequence's name")
+  body = @sequences.get(name)
+    else fail @tokens.mistake("there's no finished sequence \"{name}\" above this line")
+  @items.push(:repeat(Repeat { body, count: Nat.from_u64(1) }))
+}
+
+fn Parser.expect_top_level(self, what: Str) {
+  if not @open_blocks.is_empty() {
+    fail @tokens.mistake("{what} can't be defined inside a block")
+  }
+}
+
+fn Parser.open_block(edit self, take heading: Heading, line: Int) {
+  if not @tokens.eat("\{") { fail @tokens.unexpected("an opening brace") }
+  @open_blocks.push(OpenBlock { heading, line, outer_items: replace(edit @items, []) })
+}
+
+fn Parser.close_block(edit self) {
+  block = @open_blocks.pop() else fail @tokens.mistake("this brace has no block to close")
+  body = @plan.add_block(replace(edit @items, take block.outer_items))
+  match block.heading {
+    :sequence(name) => @sequences[name] = body
+    :repeat(count) => @items.push(:repeat(Repeat { body, count }))
+  }
+}

@@ -1,0 +1,41 @@
+fn length(text: Str) -> Text { "{parse(text).length()}" }
+
+fn mistake(text: Str) -> Text {
+  _ = parse(text) catch e { return "{e.line}: {e.message}" }
+  "no mistake"
+}
+
+test "repeats multiply, and a sequence only plays when it's run" {
+  expect length("") == "0"
+  expect length("show red 60\nrest 30") == "90"
+  expect length(`repeat 1_000 { show red 2; repeat 3 { rest 1 } }`) == "5000"
+  expect length(`repeat 0 { show red 2 } repeat 5 {}`) == "0"
+  expect length(`sequence a { rest 7 }`) == "0"
+  expect length(`sequence a { rest 7 } sequence b { run a; run a } repeat 3 { run b }`) == "42"
+}
+
+test "comments, quoted names and keywords as names" {
+  expect length("# rest 5\r\nrest 1 # }\r\nrest 2# the end") == "3"
+  expect length(`show "#FF0000; {full}" 1 show repeat 2 show grün 4`) == "7"
+}
+
+test "a mistake is refused with its line" {
+  expect mistake("rest 1\n\nshwo red 1")
+    == `3: expected a statement, such as show, rest, repeat or run, but found "shwo"`
+  expect mistake("show red\n") == "1: expected a number of frames, but the file ends"
+  expect mistake("rest -1") == `1: expected a number of frames, but found "-1"`
+  expect mistake("rest 0") == "1: a pattern has to show for at least one frame"
+  expect mistake("show a,b 1") == `1: expected a pattern's name, but found "a,b"`
+  expect mistake("show \"red 1\n\"") == "1: this quote is never closed"
+  expect mistake(`repeat { }`) == `1: expected a number of passes, but found "{"`
+  expect mistake("repeat 2 rest 1") == `1: expected an opening brace, but found "rest"`
+  expect mistake("rest 1\nrepeat 2 \{\nrest 1") == "2: this block is never closed"
+  expect mistake("rest 1\n}") == "2: this brace has no block to close"
+}
+
+test "a sequence is defined once, at the top level, before it's run" {
+  expect mistake(each(`run a; sequence a {}`, `sequence a { run a }`))
+    == `1: there's no finished sequence "a" above this line`
+  expect mistake(`sequence a {} sequence a {}`) == `1: the sequence "a" is already defined`
+  expect mistake(`repeat 2 { sequence a {} }`) == "1: a sequence can't be defined inside a block"
+}

@@ -1,0 +1,84 @@
+// Splits a sequence file into words, quoted names and braces.
+import scan
+
+// Something that's wrong in a user's file. Lines are counted from 1.
+pub data Mistake { line: Int, message: Text }
+
+pub type Kind = word | quoted | open | close
+
+// A quoted token's text is without its quotes.
+pub data Token { kind: Kind, text: Str, line: Int }
+
+pub type Tokens { tokens: List<Token>, position: Size = 0 }
+
+// A semicolon only helps the reader, since a statement's first word says where it ends.
+const separators = ascii_set(" \t\r;")
+const word_ends = ascii_set(" \t\r\n;#\"\{}")
+const quote_ends = ascii_set("\"\n")
+
+pub fn Tokens.new(text: Str) -> Tokens {
+  var input = scan.new(text), tokens = List<Token>(), line = 1
+  loop {
+    input.skip_while(separators)
+    if input.is_at_end() { return Tokens { tokens } }
+
+    if input.eat("\n") {
+      line += 1
+    } else if input.eat("#") {
+      _ = input.eat_until('\n')
+    } else if input.eat("\{") {
+      tokens.push(Token { kind: :open, text: "\{", line })
+    } else if input.eat("}") {
+      tokens.push(Token { kind: :close, text: "}", line })
+    } else if input.eat("\"") {
+      tokens.push(Token { kind: :quoted, text: input.eat_until_one_of(quote_ends), line })
+      if not input.eat("\"") { fail Mistake { line, message: "this quote is never closed" } }
+    } else {
+      tokens.push(Token { kind: :word, text: input.eat_until_one_of(word_ends), line })
+    }
+  }
+}
+
+pub fn Tokens.is_at_end(self) -> Bool { @position == @tokens.size }
+
+// Returns the line of the token that was read last.
+pub fn Tokens.line(self) -> Int {
+  if @position == 0 { 1 } else { @tokens[@position - 1].line }
+}
+
+// Returns a mistake on the line of the token that was read last.
+pub fn Tokens.mistake(self, message: Str) -> Mistake { Mistake { line: @line(), message } }
+
+// Reads the next token if it's this keyword or brace, and returns whether it was.
+pub fn Tokens.eat(edit self, text: Str) -> Bool {
+  token = @tokens.get(@position) else return false
+  if token.kind == :quoted or token.text != text { return false }
+
+  @position += 1
+  true
+}
+
+// Reads the next token, and returns a mistake that says it isn't what was `wanted`.
+pub fn Tokens.unexpected(edit self, wanted: Str) -> Mistake {
+  token = @tokens.get(@position) else return @mistake("expected {wanted}, but the file ends")
+  @position += 1
+  @mistake("expected {wanted}, but found \"{token.text}\"")
+}
+
+// Reads the next token, which has to be a word or a quoted name that `convert` accepts.
+pub fn Tokens.read<T: Owned>(edit self, wanted: Str, convert: fn(Str) -> T?) -> T {
+  if @tokens.get(@position) is some(token)
+      and token.kind is :word | :quoted
+      and convert(token.text) is some(value) {
+    @position += 1
+    return value
+  }
+
+  fail @unexpected(wanted)
+}
+
+// Whether this can name a pattern, a setting or a sequence. Any name can be written both between
+// quotes in a sequence file and without them in a CSV cell.
+pub fn is_name(text: Str) -> Bool {
+  not text.is_empty() and text.chars.all(c => c is not ',' | '"' and not c.is_unsafe_to_print())
+}

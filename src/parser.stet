@@ -1,11 +1,14 @@
 // Reads a sequence file. README.md describes the language.
-import big { Nat }
+import big { Integer, Nat }
 import ./numbers
-import ./plan { Item, Plan, Repeat }
+import ./plan { Item, Plan, Repeat, Setting, Step }
 import ./tokens { Mistake, Tokens, is_name }
 
 // What came before a block's opening brace.
-type Heading = sequence(name: Text) | repeat(count: Nat)
+type Heading = sequence(name: Text) | repeat(Passes) | plain_block
+
+// `starts` has a `set` for each step that has a `from`.
+type Passes { count: Nat, steps: List<Step> = [], starts: List<Item> = [] }
 
 // A block that hasn't been closed yet, and the items that came before it in the block around it.
 type OpenBlock { heading: Heading, line: Int, outer_items: List<Item> }
@@ -17,6 +20,7 @@ type Parser {
   items: List<Item> = [],  // of the innermost open block
   open_blocks: List<OpenBlock> = [],
   sequences: Map<Text, Size> = Map(),  // the index of each one's block
+  settings: Map<Text, Size> = Map(),   // the index of each one in the plan
 }
 
 pub fn parse(text: Str) -> Plan {
@@ -43,6 +47,18 @@ fn Parser.read_statement(edit self) {
     @read_sequence()
   } else if @tokens.eat("run") {
     @read_run()
+  } else if @tokens.eat("setting") {
+    @read_definition()
+  } else if @tokens.eat("set") {
+    setting = @read_setting()
+    value = @read_value()
+    @items.push(:change(:set(setting, value)))
+  } else if @tokens.eat("add") {
+    setting = @read_setting()
+    amount = @read_value()
+    @items.push(:change(:add(setting, amount)))
+  } else if @tokens.eat("\{") {
+    @begin_block(:plain_block, @tokens.line())
   } else if @tokens.eat("}") {
     @close_block()
   } else {
@@ -52,6 +68,24 @@ fn Parser.read_statement(edit self) {
 
 fn Parser.read_name(edit self, wanted: Str) -> Text {
   @tokens.read(wanted, text => if is_name(text) { Text(text) } else { none })
+}
+
+fn Parser.read_value(edit self) -> Integer { @tokens.read("a whole number", numbers.parse_value) }
+
+fn Parser.read_setting(edit self) -> Size {
+  name = @read_name("a setting's name")
+  @settings.get(name) else fail @tokens.mistake("there's no setting \"{name}\" above this line")
+}
+
+fn Parser.read_definition(edit self) {
+  @expect_top_level("a setting")
+  name = @read_name("a setting's name")
+  if @settings.has(name) {
+    fail @tokens.mistake("the setting \"{name}\" is already defined")
+  }
+
+  initial = @read_value()
+  @settings[name] = @plan.add_setting(Setting { name, initial })
 }
 
 fn Parser.read_show(edit self, pattern: Str) {
@@ -65,8 +99,22 @@ fn Parser.read_show(edit self, pattern: Str) {
 
 fn Parser.read_repeat(edit self) {
   line = @tokens.line()
-  count = @tokens.read("a number of passes", numbers.parse_count)
-  @open_block(:repeat(count), line)
+  var passes = Passes { count: @tokens.read("a number of passes", numbers.parse_count) }
+  while @tokens.eat("step") { @read_step(edit passes) }
+
+  @open_block(:repeat(passes), line)
+}
+
+fn Parser.read_step(edit self, edit passes: Passes) {
+  setting = @read_setting()
+  if passes.steps.any(step => step.setting == setting) {
+    fail @tokens.mistake("this repeat already steps \"{@plan.settings[setting].name}\"")
+  }
+
+  if @tokens.eat("from") { passes.starts.push(:change(:set(setting, @read_value()))) }
+  if not @tokens.eat("by") { fail @tokens.unexpected("\"by\" and the size of the step") }
+
+  passes.steps.push(Step { setting, amount: @read_value() })
 }
 
 fn Parser.read_sequence(edit self) {
@@ -82,10 +130,11 @@ fn Parser.read_sequence(edit self) {
 
 // A sequence is only known once it's closed, so none can run itself, even by way of another.
 fn Parser.read_run(edit self) {
+  line = @tokens.line()
   name = @read_name("a sequence's name")
   body = @sequences.get(name)
     else fail @tokens.mistake("there's no finished sequence \"{name}\" above this line")
-  @items.push(:repeat(Repeat { body, count: Nat.from_u64(1) }))
+  @items.push(:repeat(Repeat { ..once(body), origin: :run(line, name) }))
 }
 
 fn Parser.expect_top_level(self, what: Str) {
@@ -96,6 +145,10 @@ fn Parser.expect_top_level(self, what: Str) {
 
 fn Parser.open_block(edit self, take heading: Heading, line: Int) {
   if not @tokens.eat("\{") { fail @tokens.unexpected("an opening brace") }
+  @begin_block(heading, line)
+}
+
+fn Parser.begin_block(edit self, take heading: Heading, line: Int) {
   @open_blocks.push(OpenBlock { heading, line, outer_items: replace(edit @items, []) })
 }
 
@@ -104,6 +157,19 @@ fn Parser.close_block(edit self) {
   body = @plan.add_block(replace(edit @items, take block.outer_items))
   match block.heading {
     :sequence(name) => @sequences[name] = body
-    :repeat(count) => @items.push(:repeat(Repeat { body, count }))
+    :repeat(passes) => @add_repeat(passes, body, block.line)
+    :plain_block => @items.push(:repeat(once(body)))
   }
 }
+
+fn Parser.add_repeat(edit self, passes: Passes, body: Size, line: Int) {
+  repeat = Repeat { body, count: passes.count, steps: passes.steps, origin: :repeat(line) }
+  if passes.starts.is_empty() { return @items.push(:repeat(repeat)) }
+
+  // The starting values go in a block around the repeat, so that they end with it.
+  var items = passes.starts
+  items.push(:repeat(repeat))
+  @items.push(:repeat(once(@plan.add_block(items))))
+}
+
+fn once(body: Size) -> Repeat { Repeat { body, count: Nat.from_u64(1) } }

@@ -39,3 +39,15 @@ test "a sequence is defined once, at the top level, before it's run" {
   expect mistake(`sequence a {} sequence a {}`) == `1: the sequence "a" is already defined`
   expect mistake(`repeat 2 { sequence a {} }`) == "1: a sequence can't be defined inside a block"
 }
+
+test "a setting is defined once, at the top level, before it's changed" {
+  expect mistake(each("set level 1", "add level 1", `repeat 2 step level by 1 {}`))
+    == `1: there's no setting "level" above this line`
+  expect mistake("setting a 1\nsetting a 2") == `2: the setting "a" is already defined`
+  expect mistake(`{ setting a 1 }`) == "1: a setting can't be defined inside a block"
+  expect mistake("setting volts 3.3") == `1: expected a whole number, but found "3.3"`
+  expect mistake(`setting a 1 repeat 2 step a by 1 step a by 2 {}`)
+    == `1: this repeat already steps "a"`
+  expect mistake(`setting a 1 repeat 2 step a from 1 {}`)
+    == `1: expected "by" and the size of the step, but found "{"`
+}

@@ -2,21 +2,39 @@
 //
 // The blocks are kept in one list, where each refers only to earlier ones. So a named sequence is
 // stored once however often it's run, and nothing has to recurse however deeply blocks nest.
-import big { Nat }
+import big { Integer, Nat }
 
-pub type Item = show(pattern: Text, frames: Nat) | repeat(Repeat)
+pub data Setting { name: Text, initial: Integer }
+
+pub type Item = show(pattern: Text, frames: Nat) | change(Change) | repeat(Repeat)
+
+// Changes a setting for the rest of its block. Here and below, a setting is given by its index.
+pub type Change = set(setting: Size, value: Integer) | add(setting: Size, amount: Integer)
 
 // Plays the block at the index `body`, `count` times. Running a named sequence is a repeat of one
-// pass.
-pub data Repeat { body: Size, count: Nat }
+// pass, and so is a plain block.
+pub data Repeat { body: Size, count: Nat, steps: List<Step> = [], origin: Origin = :plain_block }
+
+// Each pass starts with this setting `amount` higher than the pass before it did.
+pub data Step { setting: Size, amount: Integer }
+
+// How the user wrote a Repeat.
+pub type Origin = repeat(line: Int) | run(line: Int, name: Text) | plain_block
 
 pub data Block { items: List<Item>, length: Nat }
 
 // The last block is the whole test.
-pub type Plan { pub readonly blocks: List<Block> } where blocks.size > 0
+pub type Plan { pub readonly settings: List<Setting> = [], pub readonly blocks: List<Block> }
+  where blocks.size > 0
 
 // Returns a test with no frames.
 pub fn Plan.new() -> Plan { Plan { blocks: [Block { items: [], length: Nat.zero() }] } }
+
+// Adds a setting, and returns its index.
+pub fn Plan.add_setting(edit self, take setting: Setting) -> Size {
+  @settings.push(setting)
+  @settings.size - 1
+}
 
 // Adds a block, which may repeat any earlier one, and returns its index.
 pub fn Plan.add_block(edit self, take items: List<Item>) -> Size {
@@ -30,10 +48,27 @@ pub fn Plan.add_block(edit self, take items: List<Item>) -> Size {
 // Returns the number of frames in the whole test.
 pub fn Plan.length(self) -> Nat { @blocks[@blocks.size - 1].length }
 
-fn Plan.length_of(self, item: Item) -> Nat {
+pub fn Plan.initial_values(self) -> List<Integer> { @settings.map(setting => setting.initial) }
+
+pub fn Plan.length_of(self, item: Item) -> Nat {
   match item {
     :show(_, frames) => frames
+    :change(_) => Nat.zero()
     :repeat(repeat) => @blocks[repeat.body].length.mul(repeat.count)
+  }
+}
+
+pub fn Change.apply(self, edit values: List<Integer>) {
+  match self {
+    :set(setting, value) => values[setting] = value
+    :add(setting, amount) => values[setting] = values[setting].add(amount)
+  }
+}
+
+// Moves the settings on by this many passes.
+pub fn Repeat.advance(self, edit values: List<Integer>, passes: Nat) {
+  for step in @steps {
+    values[step.setting] = values[step.setting].add(step.amount.mul(passes.to_integer()))
   }
 }
 

@@ -2,17 +2,23 @@
 import cli
 import io
 import system
+import ./lookup
+import ./numbers
 import ./parser
 import ./plan { Plan }
+import ./report
 import ./tokens { Mistake }
 
 // Answers questions about a display panel's test sequence. A FILE of - is standard input.
 type Command =
-  | length(file: cli.FileOrDash)  // print the total length
+  | length(file: cli.FileOrDash)              // print the total length
+  | at(file: cli.FileOrDash, frames: Frames)  // print the state at each frame, counting from 0
+
+type Frames = List<Text> where it.size > 0
 
 Command is cli.Cli
 
-type Failure = refused(Text) | read_failed(Text) | write_failed(Text)
+type Failure = refused(Text) | bad_argument(Text) | read_failed(Text) | write_failed(Text)
 
 // Passes a file's text to `convert`, and adds the file's name to any mistake that it finds.
 fn read_file<T: Owned>(file: cli.FileOrDash, convert: fn(Str) -> T fails Mistake) -> T {
@@ -35,9 +41,22 @@ fn print(text: Str) {
   io.with_stdout(add => add(text)) catch e { fail Failure.write_failed("{e}") }
 }
 
+fn describe_frame(plan: Plan, argument: Str) -> Text {
+  frame =
+    numbers.parse_count(argument) else fail Failure.bad_argument("\"{argument}\" isn't a frame")
+  state = lookup.state_at(plan, frame) else fail Failure.refused(
+    "there's no frame {frame}: the test has {plan.length()} frames, counted from 0"
+  )
+  report.state(plan, frame, state)
+}
+
 fn run(command: Command) {
   match command {
-    :length(file) => print("{read_plan(file).length()} frames\n")
+    :length(file) => print(report.length(read_plan(file)))
+    :at(file, frames) => {
+      plan = read_plan(file)
+      print(frames.map(frame => describe_frame(plan, frame)).join(""))
+    }
   }
 }
 
@@ -50,7 +69,7 @@ fn main() -> u8 {
   run(command) catch failure {
     return match failure {
       :refused(message) => report_error(1, message)
-      :read_failed(message) => report_error(2, message)
+      :bad_argument(message) | :read_failed(message) => report_error(2, message)
       :write_failed(message) => report_error(3, "the output is incomplete: {message}")
     }
   }

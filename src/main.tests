@@ -31,3 +31,34 @@ test "a bad file exits with 1, and a missing file or a bad command with 2" with 
     expect run_command("measure aging.seq").exit_code == 2
   })
 }
+
+test "at prints the pattern, the settings and the passes" with scenarios {
+  with_tool(() => {
+    expect run_command("at aging.seq 27_002_400 107999999") == printed("""
+      frame 27002400
+        pattern: green (frames 27002400 to 27002999)
+        brightness: 40
+        temperature: 40
+        in line 11: pass 2 of 4
+        in line 12: pass 1 of 2500
+        in line 13: pass 2 of 5
+        in line 14: run colors
+      frame 107999999
+        pattern: rest (frames 107999100 to 107999999)
+        brightness: 0
+        temperature: 70
+        in line 11: pass 4 of 4
+        in line 12: pass 2500 of 2500
+
+      """)
+  })
+}
+
+test "at prints nothing if any frame is wrong" with scenarios {
+  with_tool(() => {
+    expect run_command("at aging.seq 0 108000000")
+      == refused("there's no frame 108000000: the test has 108000000 frames, counted from 0")
+    expect run_command("at aging.seq 0 -1")
+      == CommandResult { exit_code: 2, stderr: "panelseq: \"-1\" isn't a frame\n" }
+  })
+}

@@ -67,8 +67,9 @@ pub fn Change.apply(self, edit values: List<Integer>) {
 
 // Moves the settings on by this many passes.
 pub fn Repeat.advance(self, edit values: List<Integer>, passes: Nat) {
+  times = passes.to_integer()
   for step in @steps {
-    values[step.setting] = values[step.setting].add(step.amount.mul(passes.to_integer()))
+    values[step.setting] = values[step.setting].add(step.amount.mul(times))
   }
 }
 

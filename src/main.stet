@@ -8,11 +8,13 @@ import ./parser
 import ./plan { Plan }
 import ./report
 import ./tokens { Mistake }
+import ./totals
 
 // Answers questions about a display panel's test sequence. A FILE of - is standard input.
 type Command =
   | length(file: cli.FileOrDash)              // print the total length
   | at(file: cli.FileOrDash, frames: Frames)  // print the state at each frame, counting from 0
+  | patterns(file: cli.FileOrDash)            // print the time spent on each pattern
 
 type Frames = List<Text> where it.size > 0
 
@@ -56,6 +58,10 @@ fn run(command: Command) {
     :at(file, frames) => {
       plan = read_plan(file)
       print(frames.map(frame => describe_frame(plan, frame)).join(""))
+    }
+    :patterns(file) => {
+      plan = read_plan(file)
+      print(report.patterns(plan, totals.frames_by_pattern(plan)))
     }
   }
 }

@@ -62,3 +62,19 @@ test "at prints nothing if any frame is wrong" with scenarios {
       == CommandResult { exit_code: 2, stderr: "panelseq: \"-1\" isn't a frame\n" }
   })
 }
+
+test "patterns lists what's played, longest first and then by name" with scenarios {
+  with_tool(() => {
+    expect run_command("patterns aging.seq") == printed("""
+      pattern    frames   share
+      blue     30000000  27.78%
+      green    30000000  27.78%
+      red      30000000  27.78%
+      rest      9000000   8.33%
+      white     9000000   8.33%
+
+      """)
+    expect run_command("patterns -", input: `sequence a { show red 1 } repeat 0 { rest 1 }`)
+      == printed("pattern  frames  share\n")
+  })
+}

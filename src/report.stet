@@ -1,5 +1,6 @@
 // Words the answers that the command prints.
 import big { Nat }
+import unicode
 import ./lookup { Pass, State }
 import ./plan { Plan }
 
@@ -22,4 +23,25 @@ fn pass_line(pass: Pass) -> Text {
     :run(line, name) => "  in line {line}: run {name}\n"
     :plain_block => ""
   }
+}
+
+// Lists the patterns that are played, with the longest first.
+pub fn patterns(plan: Plan, totals: Map<Text, Nat>) -> Text {
+  var played = totals.entry_list().filter(entry => not entry.value.is_zero())
+  played.sort_by(entry => entry.key[..])
+  played.sort_with((a, b) => a.value.compare(b.value) > 0)
+
+  whole = plan.length()
+  var rows: List<List<Text>> = [["pattern", "frames", "share"]]
+  for entry in played {
+    rows.push([entry.key, "{entry.value}", percentage(entry.value, whole)])
+  }
+
+  unicode.format_table(rows, [:left, :right, :right])
+}
+
+fn percentage(part: Nat, whole: Nat) -> Text {
+  rounded = part.to_integer().mul_int(10_000).div_rounded(whole.to_integer(), :half_even)
+  hundredths = rounded?.to_int() else panic("a pattern that's played is a part of the whole")
+  "{hundredths / 100}.{(hundredths % 100).zero_pad(2)}%"
 }

@@ -2,6 +2,7 @@
 import cli
 import io
 import system
+import ./expand
 import ./lookup
 import ./numbers
 import ./parser
@@ -15,6 +16,7 @@ type Command =
   | length(file: cli.FileOrDash)              // print the total length
   | at(file: cli.FileOrDash, frames: Frames)  // print the state at each frame, counting from 0
   | patterns(file: cli.FileOrDash)            // print the time spent on each pattern
+  | expand(file: cli.FileOrDash)              // unroll a sequence into a flat recording
 
 type Frames = List<Text> where it.size > 0
 
@@ -62,6 +64,12 @@ fn run(command: Command) {
     :patterns(file) => {
       plan = read_plan(file)
       print(report.patterns(plan, totals.frames_by_pattern(plan)))
+    }
+    :expand(file) => {
+      plan = read_plan(file)
+      io.with_stdout(add => expand.write_recording(plan, add)) catch e {
+        fail Failure.write_failed("{e}")
+      }
     }
   }
 }

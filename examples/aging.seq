@@ -1,11 +1,12 @@
 # An aging test that cycles through colors, brightness levels and rests.
+rate 60
 setting brightness 50
 setting temperature 25
 
 sequence colors {
-  show red 600
-  show green 600
-  show blue 600
+  show red 10s
+  show green 10s
+  show blue 10s
 }
 
 repeat 4 step temperature by 15 {
@@ -13,7 +14,7 @@ repeat 4 step temperature by 15 {
     repeat 5 step brightness from 20 by 20 {
       run colors
     }
-    show white 900  # at brightness 50 again
-    { set brightness 0; rest 900 }
+    show white 15s  # at brightness 50 again
+    { set brightness 0; rest 15s }
   }
 }

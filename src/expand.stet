@@ -40,7 +40,7 @@ pub fn each_row<E>(plan: Plan, visit: fn(Row) fails E) {
 
     level.next_item += 1
     match item {
-      :show(pattern, frames) => visit(Row { pattern, frames, values })
+      :show(pattern, frames) => visit(Row { pattern, frames, values: copy values })
       :change(change) => change.apply(edit values)
       // A repeat with no frames is skipped, since it may still have any number of passes.
       :repeat(repeat) => if not plan.length_of(item).is_zero() {

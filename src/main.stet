@@ -4,19 +4,20 @@ import io
 import system
 import ./expand
 import ./lookup
-import ./numbers
 import ./parser
 import ./plan { Plan }
 import ./report
+import ./timing
 import ./tokens { Mistake }
 import ./totals
 
 // Answers questions about a display panel's test sequence. A FILE of - is standard input.
 type Command =
-  | length(file: cli.FileOrDash)              // print the total length
-  | at(file: cli.FileOrDash, frames: Frames)  // print the state at each frame, counting from 0
-  | patterns(file: cli.FileOrDash)            // print the time spent on each pattern
-  | expand(file: cli.FileOrDash)              // unroll a sequence into a flat recording
+  | length(file: cli.FileOrDash)  // print the total length
+  // print the state at each frame (from 0) or time (as in 1.5h)
+  | at(file: cli.FileOrDash, frames: Frames)
+  | patterns(file: cli.FileOrDash)  // print the time spent on each pattern
+  | expand(file: cli.FileOrDash)    // unroll a sequence into a flat recording
 
 type Frames = List<Text> where it.size > 0
 
@@ -46,8 +47,10 @@ fn print(text: Str) {
 }
 
 fn describe_frame(plan: Plan, argument: Str) -> Text {
-  frame =
-    numbers.parse_count(argument) else fail Failure.bad_argument("\"{argument}\" isn't a frame")
+  span = timing.parse_span(argument)
+    else fail Failure.bad_argument("\"{argument}\" isn't a frame or a time")
+  count = span.frame_count(plan.rate) else fail Failure.refused("a time needs a rate in the file")
+  frame = count.whole  // A time that's partway through a frame means that frame.
   state = lookup.state_at(plan, frame) else fail Failure.refused(
     "there's no frame {frame}: the test has {plan.length()} frames, counted from 0"
   )

@@ -15,7 +15,7 @@ fn refused(message: Str) -> CommandResult {
 
 test "length reads a file or standard input" with scenarios {
   with_tool(() => {
-    expect run_command("length aging.seq") == printed("108000000 frames\n")
+    expect run_command("length aging.seq") == printed("108000000 frames (500:00:00.000)\n")
     expect run_command("length -", input: "\u{feff}rest 5") == printed("5 frames\n")
   })
 }
@@ -35,20 +35,20 @@ test "a bad file exits with 1, and a missing file or a bad command with 2" with 
 test "at prints the pattern, the settings and the passes" with scenarios {
   with_tool(() => {
     expect run_command("at aging.seq 27_002_400 107999999") == printed("""
-      frame 27002400
+      frame 27002400 (125:00:40.000)
         pattern: green (frames 27002400 to 27002999)
         brightness: 40
         temperature: 40
-        in line 11: pass 2 of 4
-        in line 12: pass 1 of 2500
-        in line 13: pass 2 of 5
-        in line 14: run colors
-      frame 107999999
+        in line 12: pass 2 of 4
+        in line 13: pass 1 of 2500
+        in line 14: pass 2 of 5
+        in line 15: run colors
+      frame 107999999 (499:59:59.983)
         pattern: rest (frames 107999100 to 107999999)
         brightness: 0
         temperature: 70
-        in line 11: pass 4 of 4
-        in line 12: pass 2500 of 2500
+        in line 12: pass 4 of 4
+        in line 13: pass 2500 of 2500
 
       """)
   })
@@ -59,19 +59,19 @@ test "at prints nothing if any frame is wrong" with scenarios {
     expect run_command("at aging.seq 0 108000000")
       == refused("there's no frame 108000000: the test has 108000000 frames, counted from 0")
     expect run_command("at aging.seq 0 -1")
-      == CommandResult { exit_code: 2, stderr: "panelseq: \"-1\" isn't a frame\n" }
+      == CommandResult { exit_code: 2, stderr: "panelseq: \"-1\" isn't a frame or a time\n" }
   })
 }
 
 test "patterns lists what's played, longest first and then by name" with scenarios {
   with_tool(() => {
     expect run_command("patterns aging.seq") == printed("""
-      pattern    frames   share
-      blue     30000000  27.78%
-      green    30000000  27.78%
-      red      30000000  27.78%
-      rest      9000000   8.33%
-      white     9000000   8.33%
+      pattern    frames   share           time
+      blue     30000000  27.78%  138:53:20.000
+      green    30000000  27.78%  138:53:20.000
+      red      30000000  27.78%  138:53:20.000
+      rest      9000000   8.33%   41:40:00.000
+      white     9000000   8.33%   41:40:00.000
 
       """)
     expect run_command("patterns -", input: `sequence a { show red 1 } repeat 0 { rest 1 }`)
@@ -86,5 +86,13 @@ test "expand prints a row for each show, and skips repeats that have no frames" 
       == printed("pattern,frames,level\nrest,1,5\nrest,1,5\nrest,1,6\nrest,1,6\nfull red,3,5\n")
     expect run_command("expand -", input: `repeat 1_000_000_000_000_000 { repeat 0 { rest 1 } }`)
       == printed("pattern,frames\n")
+  })
+}
+
+test "at takes a time, if the file has a rate" with scenarios {
+  with_tool(() => {
+    expect run_command("at - 1.75s", input: "rate 2; rest 1s; show red 1s")
+      == printed("frame 3 (0:00:01.500)\n  pattern: red (frames 2 to 3)\n")
+    expect run_command("at - 1s", input: "rest 100") == refused("a time needs a rate in the file")
   })
 }

@@ -2,6 +2,7 @@
 import big { Integer, Nat }
 import ./numbers
 import ./plan { Item, Plan, Repeat, Setting, Step }
+import ./timing
 import ./tokens { Mistake, Tokens, is_name }
 
 // What came before a block's opening brace.
@@ -47,6 +48,8 @@ fn Parser.read_statement(edit self) {
     @read_sequence()
   } else if @tokens.eat("run") {
     @read_run()
+  } else if @tokens.eat("rate") {
+    @read_rate()
   } else if @tokens.eat("setting") {
     @read_definition()
   } else if @tokens.eat("set") {
@@ -88,13 +91,25 @@ fn Parser.read_definition(edit self) {
   @settings[name] = @plan.add_setting(Setting { name, initial })
 }
 
+fn Parser.read_rate(edit self) {
+  @expect_top_level("the rate")
+  if @plan.rate is not none { fail @tokens.mistake("the rate is already defined") }
+
+  @plan.rate = @tokens.read("a rate such as 60, 59.94 or 60000/1001", timing.parse_rate)
+}
+
 fn Parser.read_show(edit self, pattern: Str) {
-  frames = @tokens.read("a number of frames", numbers.parse_count)
-  if frames.is_zero() {
+  span = @tokens.read("a number of frames or a time", timing.parse_span)
+  frames = span.frame_count(@plan.rate) else fail @tokens.mistake("a time needs a rate above it")
+  if not frames.is_exact {
+    fail @tokens.mistake("this time is between {frames.whole} frames and the next whole number")
+  }
+
+  if frames.whole.is_zero() {
     fail @tokens.mistake("a pattern has to show for at least one frame")
   }
 
-  @items.push(:show(pattern, frames))
+  @items.push(:show(pattern, frames.whole))
 }
 
 fn Parser.read_repeat(edit self) {

@@ -22,8 +22,8 @@ test "comments, quoted names and keywords as names" {
 test "a mistake is refused with its line" {
   expect mistake("rest 1\n\nshwo red 1")
     == `3: expected a statement, such as show, rest, repeat or run, but found "shwo"`
-  expect mistake("show red\n") == "1: expected a number of frames, but the file ends"
-  expect mistake("rest -1") == `1: expected a number of frames, but found "-1"`
+  expect mistake("show red\n") == "1: expected a number of frames or a time, but the file ends"
+  expect mistake("rest -1") == `1: expected a number of frames or a time, but found "-1"`
   expect mistake("rest 0") == "1: a pattern has to show for at least one frame"
   expect mistake("show a,b 1") == `1: expected a pattern's name, but found "a,b"`
   expect mistake("show \"red 1\n\"") == "1: this quote is never closed"
@@ -50,4 +50,14 @@ test "a setting is defined once, at the top level, before it's changed" {
     == `1: this repeat already steps "a"`
   expect mistake(`setting a 1 repeat 2 step a from 1 {}`)
     == `1: expected "by" and the size of the step, but found "{"`
+}
+
+test "a time needs a rate, and has to be a whole number of frames" {
+  expect length("rate 60; show red 1.5s; rest 1h; rest 1") == "216091"
+  expect mistake("rest 1s\nrate 60") == "1: a time needs a rate above it"
+  expect mistake("rate 60\nrest 110ms")
+    == "2: this time is between 6 frames and the next whole number"
+  expect mistake("rate 60\nrate 50") == "2: the rate is already defined"
+  expect mistake(`{ rate 60 }`) == "1: the rate can't be defined inside a block"
+  expect mistake("rate 0") == `1: expected a rate such as 60, 59.94 or 60000/1001, but found "0"`
 }

@@ -3,6 +3,7 @@
 // The blocks are kept in one list, where each refers only to earlier ones. So a named sequence is
 // stored once however often it's run, and nothing has to recurse however deeply blocks nest.
 import big { Integer, Nat }
+import ./timing { Rate }
 
 pub data Setting { name: Text, initial: Integer }
 
@@ -24,8 +25,11 @@ pub type Origin = repeat(line: Int) | run(line: Int, name: Text) | plain_block
 pub data Block { items: List<Item>, length: Nat }
 
 // The last block is the whole test.
-pub type Plan { pub readonly settings: List<Setting> = [], pub readonly blocks: List<Block> }
-  where blocks.size > 0
+pub type Plan {
+  pub rate: Rate? = none,
+  pub readonly settings: List<Setting> = [],
+  pub readonly blocks: List<Block>,
+} where blocks.size > 0
 
 // Returns a test with no frames.
 pub fn Plan.new() -> Plan { Plan { blocks: [Block { items: [], length: Nat.zero() }] } }

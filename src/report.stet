@@ -3,13 +3,19 @@ import big { Nat }
 import unicode
 import ./lookup { Pass, State }
 import ./plan { Plan }
+import ./timing
 
-pub fn length(plan: Plan) -> Text { "{plan.length()} frames\n" }
+pub fn length(plan: Plan) -> Text { "{plan.length()} frames{time_note(plan, plan.length())}\n" }
+
+fn time_note(plan: Plan, frames: Nat) -> Text {
+  if plan.rate is some(rate) { " ({timing.clock_time(frames, rate)})" } else { "" }
+}
 
 pub fn state(plan: Plan, frame: Nat, state: State) -> Text {
   first = frame.to_integer().sub(state.frames_shown.to_integer())
   last = first.add(state.frames.to_integer()).sub_int(1)
-  var text = "frame {frame}\n  pattern: {state.pattern} (frames {first} to {last})\n"
+  var text = "frame {frame}{time_note(plan, frame)}\n"
+  text.add("  pattern: {state.pattern} (frames {first} to {last})\n")
   for index, setting in plan.settings { text.add("  {setting.name}: {state.values[index]}\n") }
   for pass in state.passes { text.add(pass_line(pass)) }
 
@@ -33,11 +39,14 @@ pub fn patterns(plan: Plan, totals: Map<Text, Nat>) -> Text {
 
   whole = plan.length()
   var rows: List<List<Text>> = [["pattern", "frames", "share"]]
+  if plan.rate is not none { rows[0].push("time") }
   for entry in played {
-    rows.push([entry.key, "{entry.value}", percentage(entry.value, whole)])
+    var row: List<Text> = [entry.key, "{entry.value}", percentage(entry.value, whole)]
+    if plan.rate is some(rate) { row.push(timing.clock_time(entry.value, rate)) }
+    rows.push(row)
   }
 
-  unicode.format_table(rows, [:left, :right, :right])
+  unicode.format_table(rows, [:left, :right, :right, :right])
 }
 
 fn percentage(part: Nat, whole: Nat) -> Text {

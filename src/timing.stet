@@ -1,0 +1,81 @@
+// Converts between frames and time, in exact fractions.
+import big { Nat }
+import system
+import ./numbers
+
+pub data Fraction { numerator: Nat, denominator: Nat } where not denominator.is_zero()
+
+// Frames per second.
+pub type Rate = Fraction where not it.numerator.is_zero()
+
+table Unit | milliseconds: u64 {
+  d        | 86_400_000
+  h        | 3_600_000
+  m        | 60_000
+  s        | 1000
+  ms       | 1
+}
+
+// A length of time as the user wrote it, such as 600 or 10s.
+pub type Span = frames(Nat) | milliseconds(Fraction)
+
+// Reads a rate such as 60, 59.94 or 60000/1001.
+pub fn parse_rate(text: Str) -> Rate? {
+  (top, some(bottom)) = text.cut('/') else return Rate.of(try parse_decimal(text))
+  denominator = try numbers.parse_count(bottom)
+  if denominator.is_zero() { return none }
+
+  Rate.of(Fraction { numerator: try numbers.parse_count(top), denominator })
+}
+
+const unit_letters = ascii_set("dhms")
+
+// Reads a number of frames, or a number with a unit.
+pub fn parse_span(text: Str) -> Span? {
+  unit_start = text.find_in(unit_letters) else return :frames(try numbers.parse_count(text))
+  unit = try Unit.from_name(text[unit_start..])
+  number = try parse_decimal(text[..unit_start])
+  :milliseconds(Fraction { ..number, numerator: times(number.numerator, unit.milliseconds) })
+}
+
+fn parse_decimal(text: Str) -> Fraction? {
+  (before, after) = text.cut('.')
+  whole = try numbers.parse_count(before)
+  places = after else return Fraction { numerator: whole, denominator: Nat.from_u64(1) }
+  denominator = Nat.from_u64(10).pow(places.size)
+  part = try Nat.parse_decimal(places, system.no_limit)
+  Fraction { numerator: whole.mul(denominator).add(part), denominator }
+}
+
+// The whole frames in a span, and whether nothing is left over.
+pub data FrameCount { whole: Nat, is_exact: Bool }
+
+// Returns none for a time, if there's no rate.
+pub fn Span.frame_count(self, rate: Rate?) -> FrameCount? {
+  match self {
+    :frames(whole) => FrameCount { whole, is_exact: true }
+    :milliseconds(time) => frames_in(time, try rate)
+  }
+}
+
+fn frames_in(milliseconds: Fraction, rate: Rate) -> FrameCount {
+  divisor = times(milliseconds.denominator.mul(rate.denominator), 1000)
+  division = divide(milliseconds.numerator.mul(rate.numerator), divisor)
+  FrameCount { whole: division.quotient, is_exact: division.remainder.is_zero() }
+}
+
+// Returns how long these frames take, as hours:minutes:seconds, cut off at the millisecond.
+pub fn clock_time(frames: Nat, rate: Rate) -> Text {
+  milliseconds = divide(times(frames.mul(rate.denominator), 1000), rate.numerator).quotient
+  hours = divide(milliseconds, Nat.from_u64(Unit.h.milliseconds))
+  rest = Int(hours.remainder.to_u64() else panic("it's less than an hour"))
+  minutes = rest / 60_000
+  seconds = rest / 1000 % 60
+  "{hours.quotient}:{minutes.zero_pad(2)}:{seconds.zero_pad(2)}.{(rest % 1000).zero_pad(3)}"
+}
+
+fn times(number: Nat, factor: u64) -> Nat { number.mul(Nat.from_u64(factor)) }
+
+fn divide(number: Nat, divisor: Nat) -> big.NatDivision {
+  number.div_rem(divisor) else panic("no rate or denominator is zero")
+}

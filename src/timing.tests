@@ -1,0 +1,24 @@
+fn rate(text: Str) -> Rate { parse_rate(text) else panic("a bad rate in a test") }
+
+fn frames(span: Str, per_second: Str) -> Text {
+  count = parse_span(span)?.frame_count(rate(per_second)) else return "refused"
+  if count.is_exact { "{count.whole}" } else { "over {count.whole}" }
+}
+
+test "a time is turned into frames without rounding" {
+  expect frames(each("2d", "48h", "2_880m", "172800.000s", "172800000ms"), "60") == "10368000"
+  expect frames("0.05s", "60") == "3"
+  expect frames("100s", "59.94") == "5994"
+  expect frames("1001s", "60000/1001") == "60000"
+  expect frames("1s", "60000/1001") == "over 59"
+  expect frames("7", "60") == "7"
+}
+
+expect frames(each("", "s", "1.s", ".5s", "1.5", "-1s", "1sm", "1h30m", "1x"), "60") == "refused"
+expect parse_rate(each("0", "0.0", "0/1", "1/0", "1/", "-60", "60Hz")) is none
+
+test "frames are shown as a time, cut off at the millisecond" {
+  expect clock_time(Nat.zero(), rate("60")) == "0:00:00.000"
+  expect clock_time(Nat.from_u64(215_999), rate("60")) == "0:59:59.983"
+  expect clock_time(Nat.from_u64(216_000_000), rate("60000/1001")) == "1001:00:00.000"
+}

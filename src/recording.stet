@@ -1,8 +1,12 @@
 // A flat recording, as CSV. The header is `pattern,frames` and then the names of the settings.
 import big { Integer, Nat }
+import system
+import ./tokens { Mistake, is_name }
 
 // A stretch of frames that show one pattern. `values` has a number for each setting.
 pub data Row { pattern: Text, frames: Nat, values: List<Integer> }
+
+pub data Recording { settings: List<Text>, rows: List<Row> }
 
 pub fn header_line(settings: [Text]) -> Text {
   var line = "pattern,frames"
@@ -16,4 +20,69 @@ pub fn Row.line(self) -> Text {
   for value in @values { line.add(",{value}") }
 
   line + "\n"
+}
+
+// Accepts only lines that would be written back just as they are. Otherwise a folded recording
+// couldn't expand to exactly what it came from.
+pub fn parse(text: Str) -> Recording {
+  lines = text.lines()
+  settings = parse_header(lines.first() else "")
+  var rows = List<Row>()
+  for index in 1..lines.size {
+    rows.push(parse_row(lines[index], settings, line: index + 1))
+  }
+
+  Recording { settings, rows }
+}
+
+fn parse_header(text: Str) -> List<Text> {
+  cells = text.split(',').list()
+  if cells is not ["pattern", "frames", ..] {
+    fail Mistake { line: 1, message: "a recording has to begin with the header pattern,frames" }
+  }
+
+  var settings = Set<Text>()
+  for name in cells[2..] {
+    if not is_name(name) { fail bad_cell(1, "a setting's name", name) }
+    if settings.has(name) {
+      fail Mistake { line: 1, message: "\"{name}\" is listed twice" }
+    }
+
+    settings.add(name)
+  }
+
+  settings.keys()
+}
+
+fn parse_row(text: Str, settings: [Text], line: Int) -> Row {
+  if text.is_empty() {
+    fail Mistake { line, message: "a recording can't have a blank line" }
+  }
+
+  cells = text.split(',').list()
+  if cells.size != settings.size + 2 {
+    fail Mistake { line, message: "expected {settings.size + 2} cells, but found {cells.size}" }
+  }
+
+  if not is_name(cells[0]) { fail bad_cell(line, "a pattern's name", cells[0]) }
+
+  frames = parse_number(cells[1], line)
+  if frames.sign() <= 0 { fail bad_cell(line, "at least one frame", cells[1]) }
+
+  var values = List<Integer>()
+  for cell in cells[2..] { values.push(parse_number(cell, line)) }
+
+  Row { pattern: cells[0], frames: frames.magnitude, values }
+}
+
+fn parse_number(cell: Str, line: Int) -> Integer {
+  number =
+    Integer.parse_decimal(cell, system.no_limit) else fail bad_cell(line, "a whole number", cell)
+  if number.decimal() != cell { fail bad_cell(line, "the plain form {number}", cell) }
+
+  number
+}
+
+fn bad_cell(line: Int, wanted: Str, cell: Str) -> Mistake {
+  Mistake { line, message: "expected {wanted}, but found \"{cell}\"" }
 }

@@ -82,3 +82,8 @@ pub fn Tokens.read<T: Owned>(edit self, wanted: Str, convert: fn(Str) -> T?) -> 
 pub fn is_name(text: Str) -> Bool {
   not text.is_empty() and text.chars.all(c => c is not ',' | '"' and not c.is_unsafe_to_print())
 }
+
+// Returns a name as a sequence file has to spell it.
+pub fn spelled(name: Str) -> Text {
+  if name.find_in(word_ends) is none { name } else { "\"{name}\"" }
+}

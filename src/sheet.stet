@@ -1,0 +1,127 @@
+// A recording's rows while they're being folded, and which stretches of them can be a repeat.
+import big { Integer }
+import ./fingerprint { Fingerprint }
+import ./recording { Recording, Row }
+
+// One setting's value in one row. It's relative if a repeat around the row steps it, and then it
+// can't be written with a `set`, which would give every pass the first one's value.
+pub data Cell { value: Integer, is_relative: Bool }
+
+// `count` passes of `period` rows. `ramps` has an entry for each setting, if the loop steps it.
+pub data Loop { start: Int, period: Int, count: Int, ramps: List<Ramp?> }
+
+// `first` is the first cell that steps.
+pub data Ramp { first: Cell, amount: Integer }
+
+pub fn Loop.end(self) -> Int { @start + @period * @count }
+
+pub type Sheet {
+  pub readonly settings: [Text],
+  pub readonly rows: [Row],
+  pub readonly fingerprints: List<Fingerprint>,  // of each row, with which cells are relative
+  relative_cells: List<Bool>,                    // row by row
+}
+
+pub fn Sheet.new(recording: Recording) -> Sheet {
+  weights = List.filled_by(recording.settings.size, index => fingerprint.of_label("value {index}"))
+  Sheet {
+    settings: recording.settings,
+    rows: recording.rows,
+    fingerprints: recording.rows.map(row => row_fingerprint(row, weights)),
+    relative_cells: List.filled(recording.rows.size * recording.settings.size, false),
+  }
+}
+
+// It's linear in the values, which may step, but not in the pattern or the frames, which can't.
+fn row_fingerprint(row: Row, weights: [Fingerprint]) -> Fingerprint {
+  var sum = fingerprint.of_label("{row.pattern},{row.frames}")
+  for setting, value in row.values {
+    sum = fingerprint.add(sum, fingerprint.multiply(weights[setting], fingerprint.of_number(value)))
+  }
+
+  sum
+}
+
+pub fn Sheet.is_relative(self, row: Int, setting: Int) -> Bool {
+  @relative_cells[row * @settings.size + setting]
+}
+
+pub fn Sheet.cell(self, row: Int, setting: Int) -> Cell {
+  Cell { value: @rows[row].values[setting], is_relative: @is_relative(row, setting) }
+}
+
+// Returns these rows as a loop, or none if no repeat would play exactly them.
+pub fn Sheet.loop_at(self, start: Int, period: Int, count: Int) -> Loop? {
+  require count >= 2
+
+  for row in start..start + (count - 1) * period {
+    (this, next) = (@rows[row], @rows[row + period])
+    if this.pattern != next.pattern or this.frames != next.frames { return none }
+  }
+
+  var found = Loop { start, period, count, ramps: [] }
+  for setting in 0..@settings.size {
+    ramp = @first_ramp(start, period, setting)
+    for row in start..start + period {
+      if not @fits_ramp(row, period, setting, ramp) or not @is_steady(found, row, setting) {
+        return none
+      }
+    }
+
+    found.ramps.push(ramp)
+  }
+
+  found
+}
+
+// How much a setting rises from a row to the same row of the next pass.
+fn Sheet.rise(self, row: Int, period: Int, setting: Int) -> Integer {
+  @rows[row + period].values[setting].sub(@rows[row].values[setting])
+}
+
+fn Sheet.first_ramp(self, start: Int, period: Int, setting: Int) -> Ramp? {
+  for row in start..start + period {
+    amount = @rise(row, period, setting)
+    if not amount.is_zero() { return Ramp { first: @cell(row, setting), amount } }
+  }
+
+  none
+}
+
+// A repeat has just one step and one starting point for a setting. A row can also stay out of the
+// step with a `set`, but that takes it out of the steps of all outer repeats too.
+fn Sheet.fits_ramp(self, row: Int, period: Int, setting: Int, ramp: Ramp?) -> Bool {
+  step = ramp else return true
+  rise = @rise(row, period, setting)
+  if rise.is_zero() { return not @is_relative(row, setting) }
+
+  rise == step.amount and @is_relative(row, setting) == step.first.is_relative
+}
+
+// Whether a cell of the first pass changes in the same way on every pass.
+fn Sheet.is_steady(self, passes: Loop, first_row: Int, setting: Int) -> Bool {
+  rise = @rise(first_row, passes.period, setting)
+  for row in first_row..passes.end() - passes.period by passes.period {
+    if @rise(row, passes.period, setting) != rise
+        or @is_relative(row + passes.period, setting) != @is_relative(row, setting) {
+      return false
+    }
+  }
+
+  true
+}
+
+// Marks the cells that a loop steps, before its first pass is folded as its body.
+pub fn Sheet.enter(edit self, passes: Loop) {
+  for setting, ramp in passes.ramps {
+    if ramp is none { continue }
+
+    mark = fingerprint.of_label("relative {setting}")
+    for row in passes.start..passes.start + passes.period {
+      if @is_relative(row, setting) or @rise(row, passes.period, setting).is_zero() { continue }
+
+      @relative_cells[row * @settings.size + setting] = true
+      @fingerprints[row] = fingerprint.add(@fingerprints[row], mark)
+    }
+  }
+}

@@ -50,6 +50,15 @@ pub fn Sheet.cell(self, row: Int, setting: Int) -> Cell {
   Cell { value: @rows[row].values[setting], is_relative: @is_relative(row, setting) }
 }
 
+// Whether a setting has this cell in every row from `start` up to `end`.
+pub fn Sheet.holds(self, cell: Cell, setting: Int, start: Int, end: Int) -> Bool {
+  for row in start..end {
+    if @cell(row, setting) != cell { return false }
+  }
+
+  true
+}
+
 // Returns these rows as a loop, or none if no repeat would play exactly them.
 pub fn Sheet.loop_at(self, start: Int, period: Int, count: Int) -> Loop? {
   require count >= 2

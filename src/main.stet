@@ -3,9 +3,11 @@ import cli
 import io
 import system
 import ./expand
+import ./fold
 import ./lookup
 import ./parser
 import ./plan { Plan }
+import ./recording
 import ./report
 import ./timing
 import ./tokens { Mistake }
@@ -13,11 +15,11 @@ import ./totals
 
 // Answers questions about a display panel's test sequence. A FILE of - is standard input.
 type Command =
-  | length(file: cli.FileOrDash)  // print the total length
-  // print the state at each frame (from 0) or time (as in 1.5h)
-  | at(file: cli.FileOrDash, frames: Frames)
-  | patterns(file: cli.FileOrDash)  // print the time spent on each pattern
-  | expand(file: cli.FileOrDash)    // unroll a sequence into a flat recording
+  | length(file: cli.FileOrDash)              // print the total length
+  | at(file: cli.FileOrDash, frames: Frames)  // print the state at each frame or time
+  | patterns(file: cli.FileOrDash)            // print the time spent on each pattern
+  | expand(file: cli.FileOrDash)              // unroll a sequence into a CSV recording
+  | fold(file: cli.FileOrDash)                // turn a CSV recording into nested repeats
 
 type Frames = List<Text> where it.size > 0
 
@@ -74,6 +76,7 @@ fn run(command: Command) {
         fail Failure.write_failed("{e}")
       }
     }
+    :fold(file) => print(fold.fold(read_file(file, recording.parse)))
   }
 }
 

@@ -96,3 +96,45 @@ test "at takes a time, if the file has a rate" with scenarios {
     expect run_command("at - 1s", input: "rest 100") == refused("a time needs a rate in the file")
   })
 }
+
+const log: Str = embed "../examples/log.csv"
+
+test "fold prints a sequence that expand turns back into the recording" with scenarios {
+  with_tool(() => {
+    folded = run_command("fold -", input: log)
+    expect folded == printed("""
+      setting brightness 100
+
+      show white 300
+      repeat 3 step brightness from 20 by 20 \{
+        show red 60
+        show green 60
+        set brightness 0
+        rest 30
+      }
+
+      """)
+    expect run_command("expand -", input: folded.stdout) == printed(log)
+    expect run_command("fold -", input: "{log}red,60\n")
+      == refused("-:12: expected 3 cells, but found 2")
+  })
+}
+
+// Changes one byte of a valid file, or cuts the file off there.
+fn damaged(text: Str, position: u16, new_byte: u8?) -> List<u8> {
+  var bytes = copy text.bytes
+  index = Int(position) % bytes.size
+  if new_byte is some(byte) { bytes[index] = byte } else { bytes.truncate(index) }
+
+  bytes
+}
+
+test "a damaged file is answered or refused" (position: u16, new_byte: u8?) with scenarios {
+  with_tool(() => {
+    for command in ["length -", "at - 5000", "patterns -"] {
+      expect run_command(command, input: damaged(aging, position, new_byte)).exit_code is 0 | 1
+    }
+
+    expect run_command("fold -", input: damaged(log, position, new_byte)).exit_code is 0 | 1
+  })
+}

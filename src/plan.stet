@@ -3,6 +3,7 @@
 // The blocks are kept in one list, where each refers only to earlier ones. So a named sequence is
 // stored once however often it's run, and nothing has to recurse however deeply blocks nest.
 import big { Integer, Nat }
+import ./meaning
 import ./timing { Rate }
 
 pub data Setting { name: Text, initial: Integer }
@@ -30,6 +31,31 @@ pub type Plan {
   pub readonly settings: List<Setting> = [],
   pub readonly blocks: List<Block>,
 } where blocks.size > 0
+  claim every index, block in @blocks {
+    every item in block.items { refers_below(item, index) }
+  }
+  claim every block in @blocks {
+    block.length.value() == block.items.sum(item => frames_in(@blocks, item))
+  }
+
+pub spec fn refers_below(item: Item, index: Int) -> Bool {
+  if item is :repeat(repeat) { repeat.body < index } else { true }
+}
+
+// An item's length, going by the lengths that the blocks store.
+pub spec fn frames_in(blocks: [Block], item: Item) -> Int {
+  claim result >= 0
+
+  match item {
+    :show(_, frames) => frames.value()
+    :change(_) => 0
+    :repeat(repeat) => if repeat.body < blocks.size {
+      blocks[repeat.body].length.value() * repeat.count.value()
+    } else {
+      0
+    }
+  }
+}
 
 // Returns a test with no frames.
 pub fn Plan.new() -> Plan { Plan { blocks: [Block { items: [], length: Nat.zero() }] } }
@@ -43,18 +69,36 @@ pub fn Plan.add_setting(edit self, take setting: Setting) -> Size {
 // Adds a block, which may repeat any earlier one, and returns its index.
 pub fn Plan.add_block(edit self, take items: List<Item>) -> Size {
   var length = Nat.zero()
-  for item in items { length = length.add(@length_of(item)) }
+  for index, item in items {
+    invariant length.value() == items[..index].sum(each_item => frames_in(@blocks, each_item))
+    invariant every done in items[..index] { refers_below(done, @blocks.size) }
+
+    length = length.add(@length_of(item))
+  }
 
   @blocks.push(Block { items, length })
   @blocks.size - 1
 }
 
 // Returns the number of frames in the whole test.
-pub fn Plan.length(self) -> Nat { @blocks[@blocks.size - 1].length }
+pub fn Plan.length(self) -> Nat {
+  claim result.value() == meaning.unrolled(self).size
+
+  proof meaning.size_of_play(
+    self,
+    @blocks.size - 1,
+    0,
+    @settings.map(setting => setting.initial.value()),
+  )
+  @blocks[@blocks.size - 1].length
+}
 
 pub fn Plan.initial_values(self) -> List<Integer> { @settings.map(setting => setting.initial) }
 
 pub fn Plan.length_of(self, item: Item) -> Nat {
+  claim result.value() == frames_in(@blocks, item)
+  claim refers_below(item, @blocks.size)
+
   match item {
     :show(_, frames) => frames
     :change(_) => Nat.zero()

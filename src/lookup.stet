@@ -1,7 +1,8 @@
 // Finds what happens at a frame. It goes down through the blocks that hold the frame, and picks
 // each one's pass by dividing, so its work doesn't depend on how many passes there are.
 import big { Integer, Nat }
-import ./plan { Item, Origin, Plan }
+import ./meaning { as_numbers, play, unrolled }
+import ./plan { Origin, Plan, frames_in }
 
 pub data State {
   pattern: Text,
@@ -16,13 +17,28 @@ pub data Pass { origin: Origin, index: Nat, count: Nat }
 
 // Returns none if the test has ended by then. The first frame is 0.
 pub fn state_at(plan: Plan, frame: Nat) -> State? {
+  claim (result is not none) == (frame.value() < unrolled(plan).size)
+  claim if result is some(state) {
+    unrolled(plan)[frame.value()].pattern == state.pattern
+      and unrolled(plan)[frame.value()].values == as_numbers(state.values)
+  }
+
+  claim terminates
+
   if frame.compare(plan.length()) >= 0 { return none }
 
   var block = plan.blocks.size - 1, offset = frame
   var values = plan.initial_values(), passes = List<Pass>()
+  prove as_numbers(values) == plan.settings.map(setting => setting.initial.value())
   loop {
-    items = plan.blocks[block].items
-    match items[skip_items(plan, items, edit offset, edit values)] {
+    invariant 0 <= block < plan.blocks.size
+    invariant offset.value() < play(plan, block, 0, as_numbers(values)).size
+    invariant play(plan, block, 0, as_numbers(values))[offset.value()]
+      == unrolled(plan)[frame.value()]
+    decreases block
+
+    index = skip_items(plan, block, edit offset, edit values)
+    match plan.blocks[block].items[index] {
       :show(pattern, frames) => return State {
         pattern,
         values,
@@ -34,6 +50,14 @@ pub fn state_at(plan: Plan, frame: Nat) -> State? {
       :repeat(repeat) => {
         division = offset.div_rem(plan.blocks[repeat.body].length)
           else panic("a block that holds a frame isn't empty")
+        proof meaning.frame_of_pass(
+          plan,
+          repeat,
+          repeat.count.value(),
+          as_numbers(values),
+          division.quotient.value(),
+          division.remainder.value(),
+        )
         repeat.advance(edit values, division.quotient)
         passes.push(Pass { origin: repeat.origin, index: division.quotient, count: repeat.count })
         block = repeat.body
@@ -45,8 +69,29 @@ pub fn state_at(plan: Plan, frame: Nat) -> State? {
 
 // Returns the index of the item that holds the frame at `offset`, and leaves `offset` and `values`
 // as they are for that item.
-fn skip_items(plan: Plan, items: [Item], edit offset: Nat, edit values: List<Integer>) -> Size {
-  for index, item in items {
+fn skip_items(plan: Plan, block: Size, edit offset: Nat, edit values: List<Integer>) -> Size {
+  proved require block < plan.blocks.size
+  proved require offset.value() < play(plan, block, 0, as_numbers(values)).size
+  claim result < plan.blocks[block].items.size
+  claim offset.value() < frames_in(plan.blocks, plan.blocks[block].items[result])
+  claim offset.value() < play(plan, block, result, as_numbers(values)).size
+  claim play(plan, block, result, as_numbers(values))[offset.value()]
+    == play(plan, block, 0, as_numbers(old values))[(old offset).value()]
+
+  spec wanted = play(plan, block, 0, as_numbers(values))[offset.value()]
+  for index, item in plan.blocks[block].items {
+    invariant offset.value() < play(plan, block, index, as_numbers(values)).size
+    invariant play(plan, block, index, as_numbers(values))[offset.value()] == wanted
+
+    prove if item is :repeat(repeat) {
+      meaning.play_passes(plan, repeat, repeat.count.value(), as_numbers(values)).size
+        == frames_in(plan.blocks, item)
+    } by {
+      if item is :repeat(repeat) {
+        meaning.size_of_passes(plan, repeat, repeat.count.value(), as_numbers(values))
+      }
+    }
+
     offset = offset.checked_sub(plan.length_of(item)) else return index
     if item is :change(change) { change.apply(edit values) }
   }

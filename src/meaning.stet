@@ -105,3 +105,26 @@ pub proof fn size_of_passes(plan: Plan, repeat: Repeat, count: Int, values: [Int
     size_of_play(plan, repeat.body, 0, stepped(values, repeat.steps, count - 1))
   }
 }
+
+// A frame of a repeat can be found by dividing by the length of its body.
+pub proof fn frame_of_pass(
+  plan: Plan,
+  repeat: Repeat,
+  count: Int,
+  values: [Int],
+  pass: Int,
+  offset: Int,
+) {
+  require repeat.body < plan.blocks.size
+  require 0 <= pass < count and 0 <= offset < plan.blocks[repeat.body].length.value()
+  decreases count
+
+  spec frames = play_passes(plan, repeat, count, values)
+  spec body = play(plan, repeat.body, 0, stepped(values, repeat.steps, pass))
+  spec at = plan.blocks[repeat.body].length.value() * pass + offset
+  claim at < frames.size and offset < body.size and frames[at] == body[offset]
+
+  size_of_passes(plan, repeat, count - 1, values)
+  size_of_play(plan, repeat.body, 0, stepped(values, repeat.steps, pass))
+  if pass < count - 1 { frame_of_pass(plan, repeat, count - 1, values, pass, offset) }
+}

@@ -3,7 +3,7 @@
 // The blocks are kept in one list, where each refers only to earlier ones. So a named sequence is
 // stored once however often it's run, and nothing has to recurse however deeply blocks nest.
 import big { Integer, Nat }
-import ./meaning
+import ./meaning { as_numbers }
 import ./timing { Rate }
 
 pub data Setting { name: Text, initial: Integer }
@@ -107,6 +107,8 @@ pub fn Plan.length_of(self, item: Item) -> Nat {
 }
 
 pub fn Change.apply(self, edit values: List<Integer>) {
+  claim as_numbers(values) == meaning.changed(as_numbers(old values), self)
+
   match self {
     :set(setting, value) => values[setting] = value
     :add(setting, amount) => values[setting] = values[setting].add(amount)
@@ -115,8 +117,13 @@ pub fn Change.apply(self, edit values: List<Integer>) {
 
 // Moves the settings on by this many passes.
 pub fn Repeat.advance(self, edit values: List<Integer>, passes: Nat) {
+  claim as_numbers(values) == meaning.stepped(as_numbers(old values), @steps, passes.value())
+
   times = passes.to_integer()
-  for step in @steps {
+  for index, step in @steps {
+    invariant as_numbers(values)
+      == meaning.stepped(as_numbers(old values), @steps[..index], passes.value())
+
     values[step.setting] = values[step.setting].add(step.amount.mul(times))
   }
 }

@@ -1,0 +1,80 @@
+// Why counting how often each block is played gives the totals of the unrolled test.
+part of totals
+
+// The frames of a pattern in one play of a block, from the item at `index` on.
+spec fn shown(plan: Plan, block: Int, index: Int, pattern: Text) -> Int {
+  decreases (max(block, 0), max(item_count(plan, block) - index, 0))
+
+  if not 0 <= index < item_count(plan, block) { return 0 }
+
+  later = shown(plan, block, index + 1, pattern)
+  match plan.blocks[block].items[index] {
+    :show(name, frames) => if name == pattern { frames.value() + later } else { later }
+    :change(_) => later
+    :repeat(repeat) => repeat.count.value() * shown(plan, repeat.body, 0, pattern) + later
+  }
+}
+
+// The frames of a pattern that the first `blocks` blocks have yet to add to the totals.
+spec fn pending(plan: Plan, plays: [Nat], blocks: Int, pattern: Text) -> Int {
+  if not 0 < blocks <= plays.size { return 0 }
+
+  pending(plan, plays, blocks - 1, pattern)
+    + plays[blocks - 1].value() * shown(plan, blocks - 1, 0, pattern)
+}
+
+proof fn none_pending(plan: Plan, plays: [Nat], blocks: Int, pattern: Text) {
+  require every times in plays { times.value() == 0 }
+  claim pending(plan, plays, blocks, pattern) == 0
+
+  if blocks > 0 { none_pending(plan, plays, blocks - 1, pattern) }
+}
+
+proof fn pending_after_change(
+  plan: Plan,
+  before: [Nat],
+  after: [Nat],
+  block: Int,
+  blocks: Int,
+  pattern: Text,
+) {
+  require before.size == after.size and 0 <= block < after.size and 0 <= blocks <= after.size
+  require every other in 0..after.size { other == block or after[other] == before[other] }
+
+  spec added = (after[block].value() - before[block].value()) * shown(plan, block, 0, pattern)
+  claim pending(plan, after, blocks, pattern)
+    == pending(plan, before, blocks, pattern) + if block < blocks { added } else { 0 }
+
+  if blocks > 0 {
+    pending_after_change(plan, before, after, block, blocks - 1, pattern)
+  }
+}
+
+proof fn count_in_play(plan: Plan, block: Int, index: Int, values: [Int], pattern: Text) {
+  require 0 <= block < plan.blocks.size and 0 <= index <= item_count(plan, block)
+  decreases (block, 0, item_count(plan, block) - index)
+  claim play(plan, block, index, values).count(frame => frame.pattern == pattern)
+    == shown(plan, block, index, pattern)
+
+  if index < item_count(plan, block) {
+    count_in_play(plan, block, index + 1, values, pattern)
+    match plan.blocks[block].items[index] {
+      :show(_, _) => {}
+      :change(change) =>
+        count_in_play(plan, block, index + 1, meaning.changed(values, change), pattern)
+      :repeat(repeat) => count_in_passes(plan, repeat, repeat.count.value(), values, pattern)
+    }
+  }
+}
+
+proof fn count_in_passes(plan: Plan, repeat: Repeat, count: Int, values: [Int], pattern: Text) {
+  require repeat.body < plan.blocks.size and count >= 0
+  decreases (repeat.body, 1, count)
+  claim play_passes(plan, repeat, count, values).count(frame => frame.pattern == pattern)
+    == count * shown(plan, repeat.body, 0, pattern)
+
+  if count > 0 {
+    count_in_passes(plan, repeat, count - 1, values, pattern)
+    count_in_play(plan, repeat.body, 0, stepped(values, repeat.steps, count - 1), pattern)
+  }
+}

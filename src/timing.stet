@@ -59,6 +59,12 @@ pub fn Span.frame_count(self, rate: Rate?) -> FrameCount? {
 }
 
 fn frames_in(milliseconds: Fraction, rate: Rate) -> FrameCount {
+  // Both of these are in the same small unit of time.
+  spec time = milliseconds.numerator.value() * rate.numerator.value()
+  spec one_frame = 1000 * rate.denominator.value() * milliseconds.denominator.value()
+  claim result.whole.value() * one_frame <= time < (result.whole.value() + 1) * one_frame
+  claim result.is_exact == (result.whole.value() * one_frame == time)
+
   divisor = times(milliseconds.denominator.mul(rate.denominator), 1000)
   division = divide(milliseconds.numerator.mul(rate.numerator), divisor)
   FrameCount { whole: division.quotient, is_exact: division.remainder.is_zero() }

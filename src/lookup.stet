@@ -78,10 +78,8 @@ fn skip_items(plan: Plan, block: Size, edit offset: Nat, edit values: List<Integ
   claim play(plan, block, result, as_numbers(values))[offset.value()]
     == play(plan, block, 0, as_numbers(old values))[(old offset).value()]
 
-  spec wanted = play(plan, block, 0, as_numbers(values))[offset.value()]
   for index, item in plan.blocks[block].items {
     invariant offset.value() < play(plan, block, index, as_numbers(values)).size
-    invariant play(plan, block, index, as_numbers(values))[offset.value()] == wanted
 
     prove if item is :repeat(repeat) {
       meaning.play_passes(plan, repeat, repeat.count.value(), as_numbers(values)).size

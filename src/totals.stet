@@ -3,7 +3,7 @@ part proofs/totals
 
 import big { Nat }
 import ./meaning { item_count, play, play_passes, stepped, unrolled }
-import ./plan { Plan, Repeat }
+import ./plan { Item, Plan, Repeat }
 
 pub spec fn total_of(totals: Map<Text, Nat>, pattern: Text) -> Int {
   if totals.get(pattern) is some(total) { total.value() } else { 0 }
@@ -17,17 +17,10 @@ pub fn frames_by_pattern(plan: Plan) -> Map<Text, Nat> {
 
   var totals = Map<Text, Nat>(), plays = List.filled(plan.blocks.size, Nat.zero())
   spec last = plan.blocks.size - 1
-  prove every pattern: Text { pending(plan, plays, plays.size, pattern) == 0 } by {
-    none_pending(plan, plays, plays.size, pattern)
-  }
-
   spec unplayed = plays
   plays[plays.size - 1] = Nat.from_u64(1)
-  prove every pattern: Text {
-    pending(plan, plays, plays.size, pattern) == shown(plan, last, 0, pattern)
-  } by {
-    pending_after_change(plan, unplayed, plays, last, plays.size, pattern)
-  }
+  proof none_pending(plan, unplayed, plays.size)
+  proof pending_after_change(plan, unplayed, plays, last, plays.size)
 
   // Only later blocks repeat a block, so its count is complete by the time that it's reached.
   for block in reverse 0..plan.blocks.size {
@@ -39,13 +32,9 @@ pub fn frames_by_pattern(plan: Plan) -> Map<Text, Nat> {
 
     spec with_this_block = plays
     times = replace(edit plays[block], Nat.zero())  // In a deep plan, the counts are large to keep.
-    prove every pattern: Text {
-      pending(plan, plays, block, pattern) == pending(plan, with_this_block, block, pattern)
-    } by {
-      pending_after_change(plan, with_this_block, plays, block, block, pattern)
-    }
+    proof pending_after_change(plan, with_this_block, plays, block, block)
 
-    for index, item in plan.blocks[block].items {
+    for index in 0..plan.blocks[block].items.size {
       invariant plays.size == plan.blocks.size
       invariant every pattern: Text {
         total_of(totals, pattern)
@@ -54,24 +43,7 @@ pub fn frames_by_pattern(plan: Plan) -> Map<Text, Nat> {
           == shown(plan, last, 0, pattern)
       }
 
-      spec earlier_plays = plays
-      match item {
-        :show(pattern, frames) => {
-          edit total = totals.get_or_insert(pattern, Nat.zero())
-          total = total.add(frames.mul(times))
-        }
-        :change(_) => {}
-        :repeat(repeat) => {
-          plays[repeat.body] = plays[repeat.body].add(repeat.count.mul(times))
-          prove every pattern: Text {
-            pending(plan, plays, block, pattern)
-              == pending(plan, earlier_plays, block, pattern)
-                + times.value() * (repeat.count.value() * shown(plan, repeat.body, 0, pattern))
-          } by {
-            pending_after_change(plan, earlier_plays, plays, repeat.body, block, pattern)
-          }
-        }
-      }
+      count_item(plan, block, index, times, edit totals, edit plays)
     }
   }
 
@@ -82,4 +54,35 @@ pub fn frames_by_pattern(plan: Plan) -> Map<Text, Nat> {
   }
 
   totals
+}
+
+// Counts one item of a block that's played this many times.
+fn count_item(
+  plan: Plan,
+  block: Size,
+  index: Size,
+  times: Nat,
+  edit totals: Map<Text, Nat>,
+  edit plays: List<Nat>,
+) {
+  proved require plays.size == plan.blocks.size and index < item_count(plan, block)
+  claim plays.size == plan.blocks.size
+  claim every pattern: Text {
+    total_of(totals, pattern) + pending(plan, plays, block, pattern)
+      == total_of(old totals, pattern)
+        + pending(plan, old plays, block, pattern)
+        + times.value() * shown_by(plan, plan.blocks[block].items[index], pattern)
+  }
+
+  match plan.blocks[block].items[index] {
+    :show(pattern, frames) => {
+      edit total = totals.get_or_insert(pattern, Nat.zero())
+      total = total.add(frames.mul(times))
+    }
+    :change(_) => {}
+    :repeat(repeat) => {
+      plays[repeat.body] = plays[repeat.body].add(repeat.count.mul(times))
+      proof pending_after_change(plan, old plays, plays, repeat.body, block)
+    }
+  }
 }

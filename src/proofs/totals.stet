@@ -3,15 +3,20 @@ part of totals
 
 // The frames of a pattern in one play of a block, from the item at `index` on.
 spec fn shown(plan: Plan, block: Int, index: Int, pattern: Text) -> Int {
-  decreases (max(block, 0), max(item_count(plan, block) - index, 0))
+  decreases (max(block, 0) + 1, 0, max(item_count(plan, block) - index, 0))
 
   if not 0 <= index < item_count(plan, block) { return 0 }
 
-  later = shown(plan, block, index + 1, pattern)
-  match plan.blocks[block].items[index] {
-    :show(name, frames) => if name == pattern { frames.value() + later } else { later }
-    :change(_) => later
-    :repeat(repeat) => repeat.count.value() * shown(plan, repeat.body, 0, pattern) + later
+  shown_by(plan, plan.blocks[block].items[index], pattern) + shown(plan, block, index + 1, pattern)
+}
+
+spec fn shown_by(plan: Plan, item: Item, pattern: Text) -> Int {
+  decreases (if item is :repeat(repeat) { repeat.body + 1 } else { 0 }, 1, 0)
+
+  match item {
+    :show(name, frames) => if name == pattern { frames.value() } else { 0 }
+    :change(_) => 0
+    :repeat(repeat) => repeat.count.value() * shown(plan, repeat.body, 0, pattern)
   }
 }
 
@@ -23,31 +28,24 @@ spec fn pending(plan: Plan, plays: [Nat], blocks: Int, pattern: Text) -> Int {
     + plays[blocks - 1].value() * shown(plan, blocks - 1, 0, pattern)
 }
 
-proof fn none_pending(plan: Plan, plays: [Nat], blocks: Int, pattern: Text) {
+proof fn none_pending(plan: Plan, plays: [Nat], blocks: Int) {
   require every times in plays { times.value() == 0 }
-  claim pending(plan, plays, blocks, pattern) == 0
+  claim every pattern: Text { pending(plan, plays, blocks, pattern) == 0 }
 
-  if blocks > 0 { none_pending(plan, plays, blocks - 1, pattern) }
+  if blocks > 0 { none_pending(plan, plays, blocks - 1) }
 }
 
-proof fn pending_after_change(
-  plan: Plan,
-  before: [Nat],
-  after: [Nat],
-  block: Int,
-  blocks: Int,
-  pattern: Text,
-) {
+proof fn pending_after_change(plan: Plan, before: [Nat], after: [Nat], block: Int, blocks: Int) {
   require before.size == after.size and 0 <= block < after.size and 0 <= blocks <= after.size
   require every other in 0..after.size { other == block or after[other] == before[other] }
 
-  spec added = (after[block].value() - before[block].value()) * shown(plan, block, 0, pattern)
-  claim pending(plan, after, blocks, pattern)
-    == pending(plan, before, blocks, pattern) + if block < blocks { added } else { 0 }
-
-  if blocks > 0 {
-    pending_after_change(plan, before, after, block, blocks - 1, pattern)
+  spec added = if block < blocks { after[block].value() - before[block].value() } else { 0 }
+  claim every pattern: Text {
+    pending(plan, after, blocks, pattern)
+      == pending(plan, before, blocks, pattern) + added * shown(plan, block, 0, pattern)
   }
+
+  if blocks > 0 { pending_after_change(plan, before, after, block, blocks - 1) }
 }
 
 proof fn count_in_play(plan: Plan, block: Int, index: Int, values: [Int], pattern: Text) {

@@ -19,3 +19,17 @@ SPEC.md is a brief, so these were decided here. Each is the owner's to overrule.
    however many passes they have and however deeply they nest.
 6. A folded sequence expands to exactly the recording that it came from.
 7. A mistake in my file is refused with its line, and never guessed at or rounded away.
+
+## Other rules
+- A `show` lasts at least one frame, and its time has to be a whole number of frames. `repeat 0` and
+  empty blocks are allowed, and play nothing.
+- A time given to `at` means the frame that's showing then. A time has one unit, so an hour and a
+  half is `1.5h` or `90m`. If any of its frames is refused, `at` prints none of them.
+- Times are printed as hours:minutes:seconds, cut off at the millisecond. Shares are rounded, so
+  they may not add up to 100%.
+- `patterns` lists the longest first, then by name, and leaves out a pattern that's never played.
+- Names are case-sensitive, and can't hold a comma, a quote or a control character.
+- A sequence can't run itself, since it has to be finished above the line that runs it.
+- `expand` writes a row for each `show`, and never merges rows. A recording has no rate or names of
+  sequences, so a fold has neither.
+- One repeat steps a setting by one amount. Rows that step it by different amounts stay unfolded.

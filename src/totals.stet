@@ -24,7 +24,7 @@ pub fn frames_by_pattern(plan: Plan) -> Map<Text, Nat> {
 
   // Only later blocks repeat a block, so its count is complete by the time that it's reached.
   for block in reverse 0..plan.blocks.size {
-    invariant plays.size == plan.blocks.size
+    // Every frame is either counted already, or in a play of a block that's still to come.
     invariant every pattern: Text {
       total_of(totals, pattern) + pending(plan, plays, block, pattern)
         == shown(plan, last, 0, pattern)
@@ -35,7 +35,6 @@ pub fn frames_by_pattern(plan: Plan) -> Map<Text, Nat> {
     proof pending_after_change(plan, with_this_block, plays, block, block)
 
     for index in 0..plan.blocks[block].items.size {
-      invariant plays.size == plan.blocks.size
       invariant every pattern: Text {
         total_of(totals, pattern)
             + pending(plan, plays, block, pattern)

@@ -37,7 +37,8 @@ fn read_file<T: Owned>(file: cli.FileOrDash, convert: fn(Str) -> T fails Mistake
 fn decode(bytes: [u8]) -> Str {
   if bytes.utf8() is some(text) { return text.trim_prefix("\u{feff}") }
 
-  index = bytes.split('\n').list().find_where(line => line.utf8() is none)
+  with_plain_ends = bytes.replace("\r\n", "\n").replace("\r", "\n")
+  index = with_plain_ends.split('\n').list().find_where(line => line.utf8() is none)
     else panic("text is UTF-8 if all of its lines are")
   fail Mistake { line: index + 1, message: "this line isn't UTF-8 text" }
 }

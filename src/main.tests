@@ -26,6 +26,8 @@ test "a bad file exits with 1, and a missing file or a bad command with 2" with 
       == refused("-:2: this brace has no block to close")
     expect run_command("length -", input: ['\n', 0xff])
       == refused("-:2: this line isn't UTF-8 text")
+    expect run_command("length -", input: ['\r', '\r', '\n', '\n', 0xff])
+      == refused("-:4: this line isn't UTF-8 text")
     expect run_command("length x")
       == CommandResult { exit_code: 2, stderr: "panelseq: \"x\": no such file or folder\n" }
     expect run_command("measure aging.seq").exit_code == 2

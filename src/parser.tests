@@ -19,6 +19,20 @@ test "comments, quoted names and keywords as names" {
   expect length(`show "#FF0000; {full}" 1 show repeat 2 show grün 4`) == "7"
 }
 
+test "LF, CR LF and CR each end one line, and any comment or quote on it" {
+  end = each("\n", "\r\n", "\r")
+  expect length("show red 1 # c{end}show green 5{end}") == "6"
+  expect mistake("# c{end}{end}rest 1{end}}") == "4: this brace has no block to close"
+  expect mistake("rest 1{end}show \"a{end}b\" 1") == "2: this quote is never closed"
+}
+
+test "no other kind of line break can hide a statement in a comment" {
+  end = each("\u{b}", "\u{c}", "\u{85}", "\u{2028}", "\u{2029}")
+  expect mistake("\nshow red 1 # c{end}show green 5")
+    == "2: this comment has a line break that isn't LF, CR LF or CR"
+  expect length("show red 1 # c{end}\nshow green 5") == "6"
+}
+
 test "a mistake is refused with its line" {
   expect mistake("rest 1\n\nshwo red 1")
     == `3: expected a statement, such as show, rest, repeat or run, but found "shwo"`

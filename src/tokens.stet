@@ -12,9 +12,10 @@ pub data Token { kind: Kind, text: Str, line: Int }
 pub type Tokens { tokens: List<Token>, position: Size = 0 }
 
 // A semicolon only helps the reader, since a statement's first word says where it ends.
-const separators = ascii_set(" \t\r;")
+const separators = ascii_set(" \t;")
+const line_ends = ascii_set("\r\n")
 const word_ends = ascii_set(" \t\r\n;#\"\{}")
-const quote_ends = ascii_set("\"\n")
+const quote_ends = ascii_set("\"\r\n")
 
 pub fn Tokens.new(text: Str) -> Tokens {
   var input = scan.new(text), tokens = List<Token>(), line = 1
@@ -22,10 +23,12 @@ pub fn Tokens.new(text: Str) -> Tokens {
     input.skip_while(separators)
     if input.is_at_end() { return Tokens { tokens } }
 
-    if input.eat("\n") {
+    if input.eat("\n") or input.eat("\r\n") or input.eat("\r") {
       line += 1
     } else if input.eat("#") {
-      _ = input.eat_until('\n')
+      if may_hide_a_line(input.eat_until_one_of(line_ends)) {
+        fail Mistake { line, message: "this comment has a line break that isn't LF, CR LF or CR" }
+      }
     } else if input.eat("\{") {
       tokens.push(Token { kind: :open, text: "\{", line })
     } else if input.eat("}") {
@@ -37,6 +40,13 @@ pub fn Tokens.new(text: Str) -> Tokens {
       tokens.push(Token { kind: :word, text: input.eat_until_one_of(word_ends), line })
     }
   }
+}
+
+// Some editors break a line at these characters, so what follows one may be meant as a statement.
+fn may_hide_a_line(comment: Str) -> Bool {
+  ["\u{b}", "\u{c}", "\u{85}", "\u{2028}", "\u{2029}"].any(line_break => {
+    comment.cut_text(line_break).1 is some(rest) and not rest.is_blank()
+  })
 }
 
 pub fn Tokens.is_at_end(self) -> Bool { @position == @tokens.size }

@@ -30,6 +30,9 @@ SPEC.md is a brief, so these were decided here. Each is the owner's to overrule.
 - `patterns` lists the longest first, then by name, and leaves out a pattern that's never played.
 - A line of a sequence file ends with LF, CR LF or CR. A comment is refused if it goes on after any
   other kind of line break, such as a form feed or U+2028, since that could hide a statement.
+- A statement may go on over several lines. One that's unfinished is refused on the line where it
+  breaks off. A word such as `rest` that begins a line or follows a semicolon always begins a
+  statement, unless it's in quotes.
 - Names are case-sensitive, and can't hold a comma, a quote or a control character.
 - A sequence can't run itself, since it has to be finished above the line that runs it.
 - `expand` writes a row for each `show`, and never merges rows. A recording has no rate or names of

@@ -5,6 +5,9 @@ import ./plan { Item, Plan, Repeat, Setting, Step }
 import ./timing
 import ./tokens { Mistake, Tokens, is_name }
 
+// The words that begin a statement.
+type Keyword = show | rest | repeat | sequence | run | rate | setting | set | add
+
 // What came before a block's opening brace.
 type Heading = sequence(name: Text) | repeat(Passes) | plain_block
 
@@ -37,39 +40,43 @@ pub fn parse(text: Str) -> Plan {
 }
 
 fn Parser.read_statement(edit self) {
-  if @tokens.eat("show") {
-    pattern = @read_name("a pattern's name")
-    @read_show(pattern)
-  } else if @tokens.eat("rest") {
-    @read_show("rest")
-  } else if @tokens.eat("repeat") {
-    @read_repeat()
-  } else if @tokens.eat("sequence") {
-    @read_sequence()
-  } else if @tokens.eat("run") {
-    @read_run()
-  } else if @tokens.eat("rate") {
-    @read_rate()
-  } else if @tokens.eat("setting") {
-    @read_definition()
-  } else if @tokens.eat("set") {
-    setting = @read_setting()
-    value = @read_value()
-    @items.push(:change(:set(setting, value)))
-  } else if @tokens.eat("add") {
-    setting = @read_setting()
-    amount = @read_value()
-    @items.push(:change(:add(setting, amount)))
-  } else if @tokens.eat("\{") {
-    @begin_block(:plain_block, @tokens.line())
-  } else if @tokens.eat("}") {
-    @close_block()
-  } else {
-    fail @tokens.unexpected("a statement, such as show, rest, repeat or run")
+  if @tokens.eat("\{") { return @begin_block(:plain_block, @tokens.line()) }
+  if @tokens.eat("}") { return @close_block() }
+
+  keyword =
+    @next_keyword() else fail @tokens.unexpected("a statement, such as show, rest, repeat or run")
+  @tokens.skip()
+  match keyword {
+    :show => {
+      pattern = @read_name("a pattern's name")
+      @read_show(pattern)
+    }
+    :rest => @read_show("rest")
+    :repeat => @read_repeat()
+    :sequence => @read_sequence()
+    :run => @read_run()
+    :rate => @read_rate()
+    :setting => @read_definition()
+    :set => {
+      setting = @read_setting()
+      value = @read_value()
+      @items.push(:change(:set(setting, value)))
+    }
+    :add => {
+      setting = @read_setting()
+      amount = @read_value()
+      @items.push(:change(:add(setting, amount)))
+    }
   }
 }
 
+fn Parser.next_keyword(self) -> Keyword? { Keyword.from_name(try @tokens.next_word()) }
+
+// A keyword can be a name, but not where it looks like the next statement. Otherwise `show #f00 5`,
+// whose name is lost in a comment, would join a `rest 3` below it and make `show rest 3`.
 fn Parser.read_name(edit self, wanted: Str) -> Text {
+  if @tokens.is_at_break() and @next_keyword() is not none { fail @tokens.missing(wanted) }
+
   @tokens.read(wanted, text => if is_name(text) { Text(text) } else { none })
 }
 
@@ -127,7 +134,7 @@ fn Parser.read_step(edit self, edit passes: Passes) {
   }
 
   if @tokens.eat("from") { passes.starts.push(:change(:set(setting, @read_value()))) }
-  if not @tokens.eat("by") { fail @tokens.unexpected("\"by\" and the size of the step") }
+  if not @tokens.eat("by") { fail @tokens.missing("\"by\" and the size of the step") }
 
   passes.steps.push(Step { setting, amount: @read_value() })
 }
@@ -159,7 +166,7 @@ fn Parser.expect_top_level(self, what: Str) {
 }
 
 fn Parser.open_block(edit self, take heading: Heading, line: Int) {
-  if not @tokens.eat("\{") { fail @tokens.unexpected("an opening brace") }
+  if not @tokens.eat("\{") { fail @tokens.missing("an opening brace") }
   @begin_block(heading, line)
 }
 

@@ -75,3 +75,41 @@ test "a time needs a rate, and has to be a whole number of frames" {
   expect mistake(`{ rate 60 }`) == "1: the rate can't be defined inside a block"
   expect mistake("rate 0") == `1: expected a rate such as 60, 59.94 or 60000/1001, but found "0"`
 }
+
+const definitions = `setting a 0; setting rest 0; sequence s {}`
+
+const statements: List<Text> = [
+  "show red 5",
+  "rest 5",
+  "set a 1",
+  "add a 1",
+  "run s",
+  "setting b 1",
+  "rate 60",
+  `sequence t {`,
+  `repeat 2 step a from 1 by 1 step rest by 1 {`,
+]
+
+test "a statement that breaks off is refused on its own line, and not on the next one's" {
+  expect mistake("show red\n\n# c\n\nshow green 5")
+    == `1: expected a number of frames or a time, but found "show" on line 5`
+
+  words = each(statements).words().list()
+  broken = words[..each(1..words.size)].join(" ")
+  next = each("", "show green 5", "rest 3", `repeat 3 { rest 1 }`, `}`)
+  text = "{definitions}\n{broken}\n\n# c\n{next}"
+  expect mistake(text).starts_with("2: ")
+}
+
+test "a statement that lacks its name doesn't take the next statement's first word for it" {
+  expect mistake("show #ff0000 5\nrest 3")
+    == `1: expected a pattern's name, but found "rest" on line 2`
+  expect mistake("show; rest 3") == `1: expected a pattern's name, but found "rest"`
+  expect length("show rest 3; show\n\"rest\" 4") == "7"
+}
+
+test "a statement may go on over several lines" {
+  expect length("setting a 0\nrepeat 2\nstep a\nfrom 1\nby 1\n\{\nshow\nred\n3\n}") == "6"
+  expect mistake("setting a 0\nrepeat 2\nstep a by x \{}")
+    == `3: expected a whole number, but found "x"`
+}

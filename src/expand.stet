@@ -32,7 +32,7 @@ pub fn each_row<E>(plan: Plan, visit: fn(Row) fails E) {
       if level.pass == level.repeat.count {
         _ = levels.pop()
       } else {
-        level.repeat.advance(edit values, level.pass)
+        level.repeat.begin_pass(edit values, level.pass)
       }
 
       continue
@@ -45,6 +45,7 @@ pub fn each_row<E>(plan: Plan, visit: fn(Row) fails E) {
       // A repeat with no frames is skipped, since it may still have any number of passes.
       :repeat(repeat) => if not plan.length_of(item).is_zero() {
         levels.push(Level { repeat, outer_values: values })
+        repeat.begin_pass(edit values, Nat.zero())
       }
     }
   }

@@ -58,7 +58,7 @@ pub fn state_at(plan: Plan, frame: Nat) -> State? {
           division.quotient.value(),
           division.remainder.value(),
         )
-        repeat.advance(edit values, division.quotient)
+        repeat.begin_pass(edit values, division.quotient)
         passes.push(Pass { origin: repeat.origin, index: division.quotient, count: repeat.count })
         block = repeat.body
         offset = division.remainder

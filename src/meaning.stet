@@ -44,11 +44,7 @@ pub spec fn held(frame: Frame, count: Int) -> [Frame] {
 
 pub spec fn changed(values: [Int], change: Change) -> [Int] {
   match change {
-    :set(setting, value) => if setting < values.size {
-      values.with_item_at(setting, value.value())
-    } else {
-      values
-    }
+    :set(setting, value) => replaced(values, setting, value.value())
     :add(setting, amount) => raised(values, setting, amount.value())
   }
 }
@@ -56,11 +52,36 @@ pub spec fn changed(values: [Int], change: Change) -> [Int] {
 // The values at the start of a pass that has `passes` others before it.
 pub spec fn stepped(values: [Int], steps: [Step], passes: Int) -> [Int] {
   last = steps.last() else return values
-  raised(
-    stepped(values, steps[..steps.size - 1], passes),
-    last.setting,
-    last.amount.value() * passes,
-  )
+  outer = stepped(values, steps[..steps.size - 1], passes)
+  first = if last.start is some(start) {
+    replaced(outer, last.setting, start.value())
+  } else {
+    outer
+  }
+
+  raised(first, last.setting, last.amount.value() * passes)
+}
+
+// A pass starts with the outer value of each setting that its repeat doesn't step. One that it
+// steps once has risen by a step for each earlier pass, from its `from` or else its outer value.
+pub proof fn value_in_pass(values: [Int], steps: [Step], passes: Int, setting: Size) {
+  require setting < values.size
+
+  spec in_pass = stepped(values, steps, passes)
+  spec own_steps = steps.filter(step => step.setting == setting)
+  claim in_pass.size == values.size
+  claim if own_steps.is_empty() { in_pass[setting] == values[setting] }
+  claim if own_steps is [step] {
+    in_pass[setting] == (step.start?.value() else values[setting]) + passes * step.amount.value()
+  }
+
+  if not steps.is_empty() {
+    value_in_pass(values, steps[..steps.size - 1], passes, setting)
+  }
+}
+
+pub spec fn replaced(values: [Int], setting: Size, value: Int) -> [Int] {
+  if setting < values.size { values.with_item_at(setting, value) } else { values }
 }
 
 pub spec fn raised(values: [Int], setting: Size, amount: Int) -> [Int] {

@@ -9,10 +9,7 @@ import ./tokens { Mistake, Tokens, is_name }
 type Keyword = show | rest | repeat | sequence | run | rate | setting | set | add
 
 // What came before a block's opening brace.
-type Heading = sequence(name: Text) | repeat(Passes) | plain_block
-
-// `starts` has a `set` for each step that has a `from`.
-type Passes { count: Nat, steps: List<Step> = [], starts: List<Item> = [] }
+type Heading = sequence(name: Text) | repeat(count: Nat, steps: List<Step>) | plain_block
 
 // A block that hasn't been closed yet, and the items that came before it in the block around it.
 type OpenBlock { heading: Heading, line: Int, outer_items: List<Item> }
@@ -121,22 +118,23 @@ fn Parser.read_show(edit self, pattern: Str) {
 
 fn Parser.read_repeat(edit self) {
   line = @tokens.line()
-  var passes = Passes { count: @tokens.read("a number of passes", numbers.parse_count) }
-  while @tokens.eat("step") { @read_step(edit passes) }
+  count = @tokens.read("a number of passes", numbers.parse_count)
+  var steps = List<Step>()
+  while @tokens.eat("step") { steps.push(@read_step(steps)) }
 
-  @open_block(:repeat(passes), line)
+  @open_block(:repeat(count, steps), line)
 }
 
-fn Parser.read_step(edit self, edit passes: Passes) {
+fn Parser.read_step(edit self, earlier: [Step]) -> Step {
   setting = @read_setting()
-  if passes.steps.any(step => step.setting == setting) {
+  if earlier.any(step => step.setting == setting) {
     fail @tokens.mistake("this repeat already steps \"{@plan.settings[setting].name}\"")
   }
 
-  if @tokens.eat("from") { passes.starts.push(:change(:set(setting, @read_value()))) }
+  start = if @tokens.eat("from") { some(@read_value()) } else { none }
   if not @tokens.eat("by") { fail @tokens.missing("\"by\" and the size of the step") }
 
-  passes.steps.push(Step { setting, amount: @read_value() })
+  Step { setting, start, amount: @read_value() }
 }
 
 fn Parser.read_sequence(edit self) {
@@ -179,19 +177,10 @@ fn Parser.close_block(edit self) {
   body = @plan.add_block(replace(edit @items, take block.outer_items))
   match block.heading {
     :sequence(name) => @sequences[name] = body
-    :repeat(passes) => @add_repeat(passes, body, block.line)
+    :repeat(count, steps) =>
+      @items.push(:repeat(Repeat { body, count, steps, origin: :repeat(block.line) }))
     :plain_block => @items.push(:repeat(once(body)))
   }
-}
-
-fn Parser.add_repeat(edit self, passes: Passes, body: Size, line: Int) {
-  repeat = Repeat { body, count: passes.count, steps: passes.steps, origin: :repeat(line) }
-  if passes.starts.is_empty() { return @items.push(:repeat(repeat)) }
-
-  // The starting values go in a block around the repeat, so that they end with it.
-  var items = passes.starts
-  items.push(:repeat(repeat))
-  @items.push(:repeat(once(@plan.add_block(items))))
 }
 
 fn once(body: Size) -> Repeat { Repeat { body, count: Nat.from_u64(1) } }

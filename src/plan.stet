@@ -17,8 +17,9 @@ pub type Change = set(setting: Size, value: Integer) | add(setting: Size, amount
 // pass, and so is a plain block.
 pub data Repeat { body: Size, count: Nat, steps: List<Step> = [], origin: Origin = :plain_block }
 
-// Each pass starts with this setting `amount` higher than the pass before it did.
-pub data Step { setting: Size, amount: Integer }
+// Each pass starts with this setting `amount` higher than the pass before it did. The first has
+// the value `start`, or else the one from outside the repeat.
+pub data Step { setting: Size, start: Integer?, amount: Integer }
 
 // How the user wrote a Repeat.
 pub type Origin = repeat(line: Int) | run(line: Int, name: Text) | plain_block
@@ -115,8 +116,8 @@ pub fn Change.apply(self, edit values: List<Integer>) {
   }
 }
 
-// Moves the settings on by this many passes.
-pub fn Repeat.advance(self, edit values: List<Integer>, passes: Nat) {
+// Turns the values from outside the repeat into those of a pass that has `passes` others before it.
+pub fn Repeat.begin_pass(self, edit values: List<Integer>, passes: Nat) {
   claim as_numbers(values) == meaning.stepped(as_numbers(old values), @steps, passes.value())
 
   times = passes.to_integer()
@@ -124,6 +125,7 @@ pub fn Repeat.advance(self, edit values: List<Integer>, passes: Nat) {
     invariant as_numbers(values)
       == meaning.stepped(as_numbers(old values), @steps[..index], passes.value())
 
+    if step.start is some(start) { values[step.setting] = start }
     values[step.setting] = values[step.setting].add(step.amount.mul(times))
   }
 }

@@ -1,7 +1,7 @@
 // Finds what happens at a frame. It goes down through the blocks that hold the frame, and picks
 // each one's pass by dividing, so its work doesn't depend on how many passes there are.
 import big { Integer, Nat }
-import ./meaning { as_numbers, play, unrolled }
+import ./meaning { Frame, Show, as_numbers, play, unrolled }
 import ./plan { Origin, Plan, frames_in }
 
 pub data State {
@@ -15,13 +15,28 @@ pub data State {
 // `index` counts from 0.
 pub data Pass { origin: Origin, index: Nat, count: Nat }
 
+pub spec fn as_frame(state: State) -> Frame {
+  show = Show {
+    pattern: state.pattern,
+    frames: state.frames.value(),
+    values: as_numbers(state.values),
+  }
+
+  Frame { show, frames_shown: state.frames_shown.value(), passes: as_passes(state.passes) }
+}
+
+pub spec fn as_passes(passes: [Pass]) -> [meaning.Pass] {
+  passes.map(pass => meaning.Pass {
+    origin: pass.origin,
+    index: pass.index.value(),
+    count: pass.count.value(),
+  })
+}
+
 // Returns none if the test has ended by then. The first frame is 0.
 pub fn state_at(plan: Plan, frame: Nat) -> State? {
   claim (result is not none) == (frame.value() < unrolled(plan).size)
-  claim if result is some(state) {
-    unrolled(plan)[frame.value()].pattern == state.pattern
-      and unrolled(plan)[frame.value()].values == as_numbers(state.values)
-  }
+  claim if result is some(state) { as_frame(state) == unrolled(plan)[frame.value()] }
 
   claim terminates
 
@@ -29,15 +44,15 @@ pub fn state_at(plan: Plan, frame: Nat) -> State? {
 
   var block = plan.blocks.size - 1, offset = frame
   var values = plan.initial_values(), passes = List<Pass>()
-  prove as_numbers(values) == plan.settings.map(setting => setting.initial.value())
+  prove as_numbers(values) == meaning.first_values(plan)
   loop {
     invariant 0 <= block < plan.blocks.size
-    invariant offset.value() < play(plan, block, 0, as_numbers(values)).size
-    invariant play(plan, block, 0, as_numbers(values))[offset.value()]
+    invariant offset.value() < play(plan, block, 0, as_numbers(values), as_passes(passes)).size
+    invariant play(plan, block, 0, as_numbers(values), as_passes(passes))[offset.value()]
       == unrolled(plan)[frame.value()]
     decreases block
 
-    index = skip_items(plan, block, edit offset, edit values)
+    index = skip_items(plan, block, passes, edit offset, edit values)
     match plan.blocks[block].items[index] {
       :show(pattern, frames) => return State {
         pattern,
@@ -55,6 +70,7 @@ pub fn state_at(plan: Plan, frame: Nat) -> State? {
           repeat,
           repeat.count.value(),
           as_numbers(values),
+          as_passes(passes),
           division.quotient.value(),
           division.remainder.value(),
         )
@@ -68,25 +84,42 @@ pub fn state_at(plan: Plan, frame: Nat) -> State? {
 }
 
 // Returns the index of the item that holds the frame at `offset`, and leaves `offset` and `values`
-// as they are for that item.
-fn skip_items(plan: Plan, block: Size, edit offset: Nat, edit values: List<Integer>) -> Size {
+// as they are for that item. Only the claims use `passes`.
+fn skip_items(
+  plan: Plan,
+  block: Size,
+  passes: [Pass],
+  edit offset: Nat,
+  edit values: List<Integer>,
+) -> Size {
   proved require block < plan.blocks.size
-  proved require offset.value() < play(plan, block, 0, as_numbers(values)).size
+  proved require offset.value() < play(plan, block, 0, as_numbers(values), as_passes(passes)).size
   claim result < plan.blocks[block].items.size
   claim offset.value() < frames_in(plan.blocks, plan.blocks[block].items[result])
-  claim offset.value() < play(plan, block, result, as_numbers(values)).size
-  claim play(plan, block, result, as_numbers(values))[offset.value()]
-    == play(plan, block, 0, as_numbers(old values))[(old offset).value()]
+  claim offset.value() < play(plan, block, result, as_numbers(values), as_passes(passes)).size
+  claim play(plan, block, result, as_numbers(values), as_passes(passes))[offset.value()]
+    == play(plan, block, 0, as_numbers(old values), as_passes(passes))[(old offset).value()]
 
   for index, item in plan.blocks[block].items {
-    invariant offset.value() < play(plan, block, index, as_numbers(values)).size
+    invariant offset.value() < play(plan, block, index, as_numbers(values), as_passes(passes)).size
 
     prove if item is :repeat(repeat) {
-      meaning.play_passes(plan, repeat, repeat.count.value(), as_numbers(values)).size
-        == frames_in(plan.blocks, item)
+      meaning.play_passes(
+        plan,
+        repeat,
+        repeat.count.value(),
+        as_numbers(values),
+        as_passes(passes),
+      ).size == frames_in(plan.blocks, item)
     } by {
       if item is :repeat(repeat) {
-        meaning.size_of_passes(plan, repeat, repeat.count.value(), as_numbers(values))
+        meaning.size_of_passes(
+          plan,
+          repeat,
+          repeat.count.value(),
+          as_numbers(values),
+          as_passes(passes),
+        )
       }
     }
 

@@ -1,45 +1,80 @@
 // What a plan means: the list of all of its frames, with every repeat unrolled. Only claims use
 // this, so the list is never built.
 import big { Integer }
-import ./plan { Change, Plan, Repeat, Step, frames_in }
+import ./plan { Change, Origin, Plan, Repeat, Step, frames_in }
 
-pub spec data Frame { pattern: Text, values: List<Int> }
+// One play of a `show` statement.
+pub spec data Show { pattern: Text, frames: Int, values: List<Int> }
+
+// `index` counts from 0.
+pub spec data Pass { origin: Origin, index: Int, count: Int }
+
+// A frame comes after `frames_shown` others of its show, and is inside `passes`, outermost first.
+pub spec data Frame { show: Show, frames_shown: Int, passes: List<Pass> }
 
 pub spec fn unrolled(plan: Plan) -> [Frame] {
-  play(plan, plan.blocks.size - 1, 0, plan.settings.map(setting => setting.initial.value()))
+  play(plan, plan.blocks.size - 1, 0, first_values(plan), [])
 }
 
-// The frames of a block, from the item at `index` on, given the settings' values there.
-pub spec fn play(plan: Plan, block: Int, index: Int, values: [Int]) -> [Frame] {
+pub spec fn first_values(plan: Plan) -> [Int] {
+  plan.settings.map(setting => setting.initial.value())
+}
+
+// The frames of a block, from the item at `index` on, given the settings' values there and the
+// passes that the block is inside.
+pub spec fn play(plan: Plan, block: Int, index: Int, values: [Int], passes: [Pass]) -> [Frame] {
   decreases (max(block, 0), 0, max(item_count(plan, block) - index, 0))
+  claim every frame in result { frame.passes.size >= passes.size }
 
   if not 0 <= index < item_count(plan, block) { return [] }
 
   match plan.blocks[block].items[index] {
-    :show(pattern, frames) =>
-      held(Frame { pattern, values }, frames.value()) + play(plan, block, index + 1, values)
-    :change(change) => play(plan, block, index + 1, changed(values, change))
+    :show(pattern, frames) => held(
+      Show { pattern, frames: frames.value(), values },
+      passes,
+      frames.value(),
+    ) + play(plan, block, index + 1, values, passes)
+    :change(change) => play(plan, block, index + 1, changed(values, change), passes)
     // What follows a repeat gets the values from before it, whatever it changed.
-    :repeat(repeat) =>
-      play_passes(plan, repeat, repeat.count.value(), values) + play(plan, block, index + 1, values)
+    :repeat(repeat) => play_passes(plan, repeat, repeat.count.value(), values, passes)
+      + play(plan, block, index + 1, values, passes)
   }
 }
 
 // The frames of a repeat's first `count` passes.
-pub spec fn play_passes(plan: Plan, repeat: Repeat, count: Int, values: [Int]) -> [Frame] {
+pub spec fn play_passes(
+  plan: Plan,
+  repeat: Repeat,
+  count: Int,
+  values: [Int],
+  passes: [Pass],
+) -> [Frame] {
   decreases (repeat.body, 1, max(count, 0))
+  claim every frame in result { frame.passes.size > passes.size }
 
   if count <= 0 { return [] }
 
-  play_passes(plan, repeat, count - 1, values)
-    + play(plan, repeat.body, 0, stepped(values, repeat.steps, count - 1))
+  play_passes(plan, repeat, count - 1, values, passes) + play(
+    plan,
+    repeat.body,
+    0,
+    stepped(values, repeat.steps, count - 1),
+    inside(passes, repeat, count - 1),
+  )
 }
 
-pub spec fn held(frame: Frame, count: Int) -> [Frame] {
-  claim result.size == max(count, 0)
-  claim every each_frame in result { each_frame == frame }
+pub spec fn inside(passes: [Pass], repeat: Repeat, index: Int) -> [Pass] {
+  passes + [Pass { origin: repeat.origin, index, count: repeat.count.value() }]
+}
 
-  if count <= 0 { [] } else { held(frame, count - 1) + [frame] }
+// The first `count` frames of a show.
+pub spec fn held(show: Show, passes: [Pass], count: Int) -> [Frame] {
+  claim result.size == max(count, 0)
+  claim every frames_shown, frame in result { frame == Frame { show, frames_shown, passes } }
+
+  if count <= 0 { return [] }
+
+  held(show, passes, count - 1) + [Frame { show, frames_shown: count - 1, passes }]
 }
 
 pub spec fn changed(values: [Int], change: Change) -> [Int] {
@@ -98,32 +133,69 @@ pub spec fn item_count(plan: Plan, block: Int) -> Int {
 
 pub spec fn as_numbers(values: [Integer]) -> [Int] { values.map(value => value.value()) }
 
-// The lengths that a plan stores are those of its unrolled blocks.
-pub proof fn size_of_play(plan: Plan, block: Int, index: Int, values: [Int]) {
-  require 0 <= block < plan.blocks.size and 0 <= index <= item_count(plan, block)
-  decreases (block, 0, item_count(plan, block) - index)
-  claim play(plan, block, index, values).size
-    == plan.blocks[block].items[index..].sum(item => frames_in(plan.blocks, item))
+// Nothing that's done in an inner block leaks out. If a block doesn't change a setting itself, then
+// each frame that it shows itself has the value that the block began with.
+pub proof fn inner_changes_stay_inside(
+  plan: Plan,
+  block: Int,
+  index: Int,
+  values: [Int],
+  passes: [Pass],
+  setting: Size,
+) {
+  require 0 <= block < plan.blocks.size and index >= 0 and setting < values.size
+  require every item in plan.blocks[block].items {
+    if item is :change(:set(other, _) | :add(other, _)) { other != setting }
+  }
+
+  decreases max(item_count(plan, block) - index, 0)
+  claim every frame in play(plan, block, index, values, passes) {
+    if frame.passes.size == passes.size { frame.show.values.get(setting) == values[setting] }
+  }
 
   if index < item_count(plan, block) {
-    size_of_play(plan, block, index + 1, values)
+    inner_changes_stay_inside(plan, block, index + 1, values, passes, setting)
     match plan.blocks[block].items[index] {
       :show(_, _) => {}
-      :change(change) => size_of_play(plan, block, index + 1, changed(values, change))
-      :repeat(repeat) => size_of_passes(plan, repeat, repeat.count.value(), values)
+      :change(change) =>
+        inner_changes_stay_inside(plan, block, index + 1, changed(values, change), passes, setting)
+      :repeat(_) => {}
     }
   }
 }
 
-pub proof fn size_of_passes(plan: Plan, repeat: Repeat, count: Int, values: [Int]) {
+// The lengths that a plan stores are those of its unrolled blocks.
+pub proof fn size_of_play(plan: Plan, block: Int, index: Int, values: [Int], passes: [Pass]) {
+  require 0 <= block < plan.blocks.size and 0 <= index <= item_count(plan, block)
+  decreases (block, 0, item_count(plan, block) - index)
+  claim play(plan, block, index, values, passes).size
+    == plan.blocks[block].items[index..].sum(item => frames_in(plan.blocks, item))
+
+  if index < item_count(plan, block) {
+    size_of_play(plan, block, index + 1, values, passes)
+    match plan.blocks[block].items[index] {
+      :show(_, _) => {}
+      :change(change) => size_of_play(plan, block, index + 1, changed(values, change), passes)
+      :repeat(repeat) => size_of_passes(plan, repeat, repeat.count.value(), values, passes)
+    }
+  }
+}
+
+pub proof fn size_of_passes(plan: Plan, repeat: Repeat, count: Int, values: [Int], passes: [Pass]) {
   require repeat.body < plan.blocks.size and count >= 0
   decreases (repeat.body, 1, count)
-  claim play_passes(plan, repeat, count, values).size
+  claim play_passes(plan, repeat, count, values, passes).size
     == plan.blocks[repeat.body].length.value() * count
 
   if count > 0 {
-    size_of_passes(plan, repeat, count - 1, values)
-    size_of_play(plan, repeat.body, 0, stepped(values, repeat.steps, count - 1))
+    size_of_passes(plan, repeat, count - 1, values, passes)
+    size_of_play(
+      plan,
+      repeat.body,
+      0,
+      stepped(values, repeat.steps, count - 1),
+      inside(passes, repeat, count - 1),
+    )
   }
 }
 
@@ -133,6 +205,7 @@ pub proof fn frame_of_pass(
   repeat: Repeat,
   count: Int,
   values: [Int],
+  passes: [Pass],
   pass: Int,
   offset: Int,
 ) {
@@ -140,12 +213,21 @@ pub proof fn frame_of_pass(
   require 0 <= pass < count and 0 <= offset < plan.blocks[repeat.body].length.value()
   decreases count
 
-  spec frames = play_passes(plan, repeat, count, values)
-  spec body = play(plan, repeat.body, 0, stepped(values, repeat.steps, pass))
+  spec frames = play_passes(plan, repeat, count, values, passes)
+  spec body =
+    play(plan, repeat.body, 0, stepped(values, repeat.steps, pass), inside(passes, repeat, pass))
   spec at = plan.blocks[repeat.body].length.value() * pass + offset
   claim at < frames.size and offset < body.size and frames[at] == body[offset]
 
-  size_of_passes(plan, repeat, count - 1, values)
-  size_of_play(plan, repeat.body, 0, stepped(values, repeat.steps, pass))
-  if pass < count - 1 { frame_of_pass(plan, repeat, count - 1, values, pass, offset) }
+  size_of_passes(plan, repeat, count - 1, values, passes)
+  size_of_play(
+    plan,
+    repeat.body,
+    0,
+    stepped(values, repeat.steps, pass),
+    inside(passes, repeat, pass),
+  )
+  if pass < count - 1 {
+    frame_of_pass(plan, repeat, count - 1, values, passes, pass, offset)
+  }
 }

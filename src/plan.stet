@@ -85,12 +85,7 @@ pub fn Plan.add_block(edit self, take items: List<Item>) -> Size {
 pub fn Plan.length(self) -> Nat {
   claim result.value() == meaning.unrolled(self).size
 
-  proof meaning.size_of_play(
-    self,
-    @blocks.size - 1,
-    0,
-    @settings.map(setting => setting.initial.value()),
-  )
+  proof meaning.size_of_play(self, @blocks.size - 1, 0, meaning.first_values(self), [])
   @blocks[@blocks.size - 1].length
 }
 

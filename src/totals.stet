@@ -2,7 +2,7 @@
 part proofs/totals
 
 import big { Nat }
-import ./meaning { item_count, play, play_passes, stepped, unrolled }
+import ./meaning { Pass, inside, item_count, play, play_passes, stepped, unrolled }
 import ./plan { Item, Plan, Repeat }
 
 pub spec fn total_of(totals: Map<Text, Nat>, pattern: Text) -> Int {
@@ -12,7 +12,7 @@ pub spec fn total_of(totals: Map<Text, Nat>, pattern: Text) -> Int {
 // A pattern that's never played may be listed, with no frames.
 pub fn frames_by_pattern(plan: Plan) -> Map<Text, Nat> {
   claim every pattern: Text {
-    total_of(result, pattern) == unrolled(plan).count(frame => frame.pattern == pattern)
+    total_of(result, pattern) == unrolled(plan).count(frame => frame.show.pattern == pattern)
   }
 
   var totals = Map<Text, Nat>(), plays = List.filled(plan.blocks.size, Nat.zero())
@@ -47,9 +47,9 @@ pub fn frames_by_pattern(plan: Plan) -> Map<Text, Nat> {
   }
 
   prove every pattern: Text {
-    unrolled(plan).count(frame => frame.pattern == pattern) == shown(plan, last, 0, pattern)
+    unrolled(plan).count(frame => frame.show.pattern == pattern) == shown(plan, last, 0, pattern)
   } by {
-    count_in_play(plan, last, 0, plan.settings.map(setting => setting.initial.value()), pattern)
+    count_in_play(plan, last, 0, meaning.first_values(plan), [], pattern)
   }
 
   totals

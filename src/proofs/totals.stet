@@ -48,31 +48,54 @@ proof fn pending_after_change(plan: Plan, before: [Nat], after: [Nat], block: In
   if blocks > 0 { pending_after_change(plan, before, after, block, blocks - 1) }
 }
 
-proof fn count_in_play(plan: Plan, block: Int, index: Int, values: [Int], pattern: Text) {
+proof fn count_in_play(
+  plan: Plan,
+  block: Int,
+  index: Int,
+  values: [Int],
+  passes: [Pass],
+  pattern: Text,
+) {
   require 0 <= block < plan.blocks.size and 0 <= index <= item_count(plan, block)
   decreases (block, 0, item_count(plan, block) - index)
-  claim play(plan, block, index, values).count(frame => frame.pattern == pattern)
+  claim play(plan, block, index, values, passes).count(frame => frame.show.pattern == pattern)
     == shown(plan, block, index, pattern)
 
   if index < item_count(plan, block) {
-    count_in_play(plan, block, index + 1, values, pattern)
+    count_in_play(plan, block, index + 1, values, passes, pattern)
     match plan.blocks[block].items[index] {
       :show(_, _) => {}
       :change(change) =>
-        count_in_play(plan, block, index + 1, meaning.changed(values, change), pattern)
-      :repeat(repeat) => count_in_passes(plan, repeat, repeat.count.value(), values, pattern)
+        count_in_play(plan, block, index + 1, meaning.changed(values, change), passes, pattern)
+      :repeat(repeat) =>
+        count_in_passes(plan, repeat, repeat.count.value(), values, passes, pattern)
     }
   }
 }
 
-proof fn count_in_passes(plan: Plan, repeat: Repeat, count: Int, values: [Int], pattern: Text) {
+proof fn count_in_passes(
+  plan: Plan,
+  repeat: Repeat,
+  count: Int,
+  values: [Int],
+  passes: [Pass],
+  pattern: Text,
+) {
   require repeat.body < plan.blocks.size and count >= 0
   decreases (repeat.body, 1, count)
-  claim play_passes(plan, repeat, count, values).count(frame => frame.pattern == pattern)
+  claim play_passes(plan, repeat, count, values, passes)
+      .count(frame => frame.show.pattern == pattern)
     == count * shown(plan, repeat.body, 0, pattern)
 
   if count > 0 {
-    count_in_passes(plan, repeat, count - 1, values, pattern)
-    count_in_play(plan, repeat.body, 0, stepped(values, repeat.steps, count - 1), pattern)
+    count_in_passes(plan, repeat, count - 1, values, passes, pattern)
+    count_in_play(
+      plan,
+      repeat.body,
+      0,
+      stepped(values, repeat.steps, count - 1),
+      inside(passes, repeat, count - 1),
+      pattern,
+    )
   }
 }

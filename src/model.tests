@@ -16,32 +16,43 @@ pub type Statement =
   | repeat(count: Count, level: Ramp?, heat: Ramp?, body: List<Statement>)
   | run_twice(List<Statement>)  // A named sequence, with `level` raised between its two runs.
 
-pub data Hold { pattern: Text, frames: Int, level: Int, heat: Int }
+pub data Hold { pattern: Text, frames: Int, level: Int, heat: Int, passes: List<Pass> = [] }
 
-pub fn holds(statements: [Statement]) -> List<Hold> { play(statements, 10, 20) }
+// A repeat or a run that's being played. `label` says where it is in the tree of statements, and
+// `source` puts that in a comment on its line.
+pub data Pass { label: Text, wording: Text }
 
-fn play(statements: [Statement], outer_level: Int, outer_heat: Int) -> List<Hold> {
+pub fn holds(statements: [Statement]) -> List<Hold> { play(statements, "s", 10, 20) }
+
+fn play(statements: [Statement], parent: Str, outer_level: Int, outer_heat: Int) -> List<Hold> {
   var all = List<Hold>(), level = outer_level, heat = outer_heat
-  for statement in statements {
+  for index, statement in statements {
+    label = "{parent}.{index}"
     match statement {
       :show(pattern, frames) => all.push(Hold { pattern: pattern.name, frames, level, heat })
       :set(:level, value) => level = value
       :set(:heat, value) => heat = value
       :add(:level, amount) => level += amount
       :add(:heat, amount) => heat += amount
-      :block(body) => all.append(play(body, level, heat))
+      :block(body) => all.append(play(body, label, level, heat))
       :repeat(count, level_ramp, heat_ramp, body) => for pass in 0..count {
-        all.append(play(body, ramped(level, level_ramp, pass), ramped(heat, heat_ramp, pass)))
+        inner = play(body, label, ramped(level, level_ramp, pass), ramped(heat, heat_ramp, pass))
+        all.append(inside(label, "pass {pass + 1} of {count}", inner))
       }
       :run_twice(body) => {
-        all.append(play(body, level, heat))
+        all.append(inside("{label} first", "run {label}", play(body, label, level, heat)))
         level += 1
-        all.append(play(body, level, heat))
+        all.append(inside("{label} second", "run {label}", play(body, label, level, heat)))
       }
     }
   }
 
   all
+}
+
+fn inside(label: Str, wording: Str, all: [Hold]) -> List<Hold> {
+  outer: List<Pass> = [Pass { label, wording }]
+  all.map(hold => Hold { ..hold, passes: outer + hold.passes })
 }
 
 fn ramped(outer: Int, ramp: Ramp?, pass: Int) -> Int {
@@ -55,31 +66,52 @@ pub fn csv(all: [Hold]) -> Text {
   "pattern,frames,level,heat\n{rows.join("")}"
 }
 
+// Returns what `at` prints for each frame of the file `text`, which came from `source`.
+pub fn states(text: Str, all: [Hold]) -> List<Text> {
+  var line_of = Map<Text, Int>(), printed = List<Text>()
+  for index, line in text.lines() {
+    if line.cut('#').1 is some(label) { line_of[label] = index + 1 }
+  }
+
+  for hold in all {
+    (first, last) = (printed.size, printed.size + hold.frames - 1)
+    passes = hold.passes.map(pass => "  in line {line_of[pass.label]}: {pass.wording}\n").join("")
+    for frame in first..=last {
+      printed.push(
+        "frame {frame}\n  pattern: {hold.pattern} (frames {first} to {last})\n"
+          + "  level: {hold.level}\n  heat: {hold.heat}\n{passes}"
+      )
+    }
+  }
+
+  printed
+}
+
 // Returns the text of a sequence file.
 pub fn source(statements: [Statement]) -> Text {
   var sequences = List<Text>()
-  main = write(statements, edit sequences)
+  main = write(statements, "s", edit sequences)
   "setting level 10\nsetting heat 20\n{sequences.join("")}{main}"
 }
 
-fn write(statements: [Statement], edit sequences: List<Text>) -> Text {
+fn write(statements: [Statement], parent: Str, edit sequences: List<Text>) -> Text {
   var text = ""
-  for statement in statements {
+  for index, statement in statements {
+    label = "{parent}.{index}"
     match statement {
       :show(:rest, frames) => text.add("rest {frames}\n")
       :show(pattern, frames) => text.add("show {pattern.name} {frames}\n")
       :set(knob, value) => text.add("set {knob.name} {value}\n")
       :add(knob, amount) => text.add("add {knob.name} {amount}\n")
-      :block(body) => text.add("\{\n{write(body, edit sequences)}}\n")
+      :block(body) => text.add("\{\n{write(body, label, edit sequences)}}\n")
       :repeat(count, level, heat, body) => {
         steps = step_text(:level, level) + step_text(:heat, heat)
-        text.add("repeat {count}{steps} \{\n{write(body, edit sequences)}}\n")
+        text.add("repeat {count} #{label}\n{steps} \{\n{write(body, label, edit sequences)}}\n")
       }
       :run_twice(body) => {
-        inside = write(body, edit sequences)
-        name = "s{sequences.size}"
-        sequences.push("sequence {name} \{\n{inside}}\n")
-        text.add("run {name}\nadd level 1\nrun {name}\n")
+        inner = write(body, label, edit sequences)
+        sequences.push("sequence {label} \{\n{inner}}\n\n")
+        text.add("run {label} #{label} first\nadd level 1; run {label} #{label} second\n")
       }
     }
   }

@@ -17,22 +17,17 @@ pub fn fold(recording: Recording) -> Text {
   text
 }
 
-type Mismatch {}
-
 // Reads and plays the text just as the expand command would.
 fn expands_to(text: Str, recording: Recording) -> Bool {
   plan = parser.parse(text) catch _ { return false }
   if plan.settings.map(setting => setting.name) != recording.settings { return false }
 
-  var matched = 0
-  expand.each_row(plan, row => {
-    if matched == recording.rows.size or recording.rows[matched] != row { fail Mismatch {} }
-    matched += 1
-  }) catch Mismatch(_) {
-    return false
+  var player = expand.Player(plan)
+  for row in recording.rows {
+    if player.next() != row { return false }
   }
 
-  matched == recording.rows.size
+  player.next() is none
 }
 
 fn propose(recording: Recording) -> Text {

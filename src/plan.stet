@@ -8,7 +8,9 @@ import ./timing { Rate }
 
 pub data Setting { name: Text, initial: Integer }
 
-pub type Item = show(pattern: Text, frames: Nat) | change(Change) | repeat(Repeat)
+pub type Frames = Nat where not it.is_zero()
+
+pub type Item = show(pattern: Text, frames: Frames) | change(Change) | repeat(Repeat)
 
 // Changes a setting for the rest of its block. Here and below, a setting is given by its index.
 pub type Change = set(setting: Size, value: Integer) | add(setting: Size, amount: Integer)

@@ -1,0 +1,48 @@
+import ./lookup
+import ./model { Statement }
+import ./parser
+
+table LineEnd | text: Str {
+  lf          | "\n"
+  cr_lf       | "\r\n"
+  cr          | "\r"
+}
+
+fn expect_states(statements: [Statement], line_end: LineEnd) {
+  source = model.source(statements)
+  plan = parser.parse(source.replace("\n", line_end.text))
+  for index, expected in model.states(source, model.holds(statements)) {
+    frame = Nat.from_u64(u64(index))
+    found = lookup.state_at(plan, frame) else panic("frame {frame} is missing")
+    expect state(plan, frame, found) == expected
+  }
+}
+
+test "all that's printed about a frame matches the model" (
+  statements: List<Statement>,
+  line_end: LineEnd,
+) {
+  expect_states(statements, line_end)
+}
+
+// Generated statements are seldom this deep and also have frames at the bottom.
+fn wrappings(body: [Statement]) -> List<List<Statement>> {
+  after: Statement = :show(:rest, 2)
+  [
+    [:block(body), after],
+    [:run_twice(body), after],
+    [:set(:level, 3), :repeat(2, none, none, body), after],
+    [:repeat(3, model.Ramp { start: none, amount: 2 }, none, body), after],
+    [
+      :repeat(2, model.Ramp { start: -1, amount: 3 }, model.Ramp { start: none, amount: -1 }, body),
+      after,
+    ],
+  ]
+}
+
+test "so does every way to nest three kinds of block" {
+  innermost: List<Statement> = [:show(:red, 1), :add(:level, 1), :set(:heat, 0), :show(:green, 2)]
+  for statements in wrappings(innermost).flat_map(wrappings).flat_map(wrappings) {
+    expect_states(statements, :lf)
+  }
+}

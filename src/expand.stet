@@ -4,7 +4,7 @@ part proofs/expand
 import big { Integer, Nat }
 import ./meaning { Show, as_numbers, changed, item_count, play, play_passes, stepped, unrolled }
 import ./plan { Plan, Repeat }
-import ./recording { Row }
+import ./recording { Row, as_show }
 
 // A repeat that's being played.
 type Level {
@@ -23,6 +23,11 @@ pub fn write_recording<E>(plan: Plan, add: fn([u8]) fails E) {
   add(recording.header_line(plan.settings.map(setting => setting.name)))
   var player = Player(plan)
   while player.next() is some(row) { add(row.line()) }
+}
+
+// All that `expand` prints.
+pub spec fn expansion(plan: Plan) -> [u8] {
+  recording.csv(plan.settings.map(setting => setting.name), shows(plan))
 }
 
 // The rows that `expand` writes.
@@ -44,10 +49,6 @@ pub spec fn copies(show: Show, count: Int) -> [Show] {
   claim every each_show in result { each_show == show }
 
   if count <= 0 { [] } else { copies(show, count - 1) + [show] }
-}
-
-pub spec fn as_show(row: Row) -> Show {
-  Show { pattern: row.pattern, frames: row.frames.value(), values: as_numbers(row.values) }
 }
 
 pub spec fn Player.remaining(self) -> [Show] { still_to_show(@plan, @levels, as_numbers(@values)) }

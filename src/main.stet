@@ -49,6 +49,14 @@ fn print(text: Str) {
   io.with_stdout(add => add(text)) catch e { fail Failure.write_failed("{e}") }
 }
 
+fn print_expansion(plan: Plan) {
+  claim if succeeds { io.printed() == expand.expansion(plan) }
+
+  io.with_stdout(add => expand.write_recording(plan, add)) catch e {
+    fail Failure.write_failed("{e}")
+  }
+}
+
 fn describe_frame(plan: Plan, argument: Str) -> Text {
   span = timing.parse_span(argument)
     else fail Failure.bad_argument("\"{argument}\" isn't a frame or a time")
@@ -71,12 +79,7 @@ fn run(command: Command) {
       plan = read_plan(file)
       print(report.patterns(plan, totals.frames_by_pattern(plan)))
     }
-    :expand(file) => {
-      plan = read_plan(file)
-      io.with_stdout(add => expand.write_recording(plan, add)) catch e {
-        fail Failure.write_failed("{e}")
-      }
-    }
+    :expand(file) => print_expansion(read_plan(file))
     :fold(file) => print(fold.fold(read_file(file, recording.parse)))
   }
 }

@@ -1,6 +1,7 @@
 // A flat recording, as CSV. The header is `pattern,frames` and then the names of the settings.
 import big { Integer, Nat }
 import system
+import ./meaning { Show, as_numbers }
 import ./tokens { Mistake, is_name }
 
 // A stretch of frames that show one pattern. `values` has a number for each setting.
@@ -8,7 +9,30 @@ pub data Row { pattern: Text, frames: Nat, values: List<Integer> }
 
 pub data Recording { settings: List<Text>, rows: List<Row> }
 
+// The format, for claims.
+pub spec fn csv(settings: [Text], shows: [Show]) -> [u8] {
+  csv_header(settings) + shows.flat_map(show => csv_row(show))
+}
+
+pub spec fn csv_header(settings: [Text]) -> [u8] {
+  "pattern,frames".bytes + settings.flat_map(name => [','] + name.bytes) + ['\n']
+}
+
+pub spec fn csv_row(show: Show) -> [u8] {
+  show.pattern.bytes
+    + [',']
+    + signed_decimal(show.frames)
+    + show.values.flat_map(value => [','] + signed_decimal(value))
+    + ['\n']
+}
+
+pub spec fn as_show(row: Row) -> Show {
+  Show { pattern: row.pattern, frames: row.frames.value(), values: as_numbers(row.values) }
+}
+
 pub fn header_line(settings: [Text]) -> Text {
+  claim result == csv_header(settings)
+
   var line = "pattern,frames"
   for name in settings { line.add(",{name}") }
 
@@ -16,6 +40,8 @@ pub fn header_line(settings: [Text]) -> Text {
 }
 
 pub fn Row.line(self) -> Text {
+  claim result == csv_row(as_show(self))
+
   var line = "{@pattern},{@frames}"
   for value in @values { line.add(",{value}") }
 

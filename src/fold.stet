@@ -4,26 +4,37 @@ import ./expand
 import ./loops
 import ./outline { Statement, Step }
 import ./parser
-import ./recording { Recording }
+import ./recording { Recording, as_csv, as_show }
 import ./sheet { Cell, Loop, Sheet }
 
-// Returns the text of a sequence file.
-pub fn fold(recording: Recording) -> Text {
-  claim expands_to(result, recording)
+// Takes the text of a recording, and returns that of a sequence file.
+pub fn fold(csv: Str) -> Text {
+  claim if succeeds {
+    parser.parse(result) returns plan
+      and expand.expansion(plan) == recording.with_plain_line_ends(csv)
+  }
 
-  text = propose(recording)
-  if not expands_to(text, recording) { panic("the folded sequence doesn't match the recording") }
+  recorded = recording.parse(csv)
+  text = propose(recorded)
+  if not expands_to(text, recorded) { panic("the folded sequence doesn't match the recording") }
 
   text
 }
 
 // Reads and plays the text just as the expand command would.
 fn expands_to(text: Str, recording: Recording) -> Bool {
+  claim if result {
+    parser.parse(text) returns plan and expand.expansion(plan) == as_csv(recording)
+  }
+
   plan = parser.parse(text) catch _ { return false }
   if plan.settings.map(setting => setting.name) != recording.settings { return false }
 
   var player = expand.Player(plan)
-  for row in recording.rows {
+  for index, row in recording.rows {
+    invariant expand.shows(plan)
+      == recording.rows[..index].map(done => as_show(done)) + player.remaining()
+
     if player.next() != row { return false }
   }
 

@@ -1,5 +1,6 @@
 import ./model { Hold }
 import ./recording
+import ./tokens
 
 fn expanded(source: Str) -> Text {
   var written = List<u8>()
@@ -10,10 +11,10 @@ fn expanded(source: Str) -> Text {
 // Expects that a sequence, once it's flattened, folds back into these same lines.
 fn expect_recovered(lines: [Str]) {
   source = lines.join("\n") + "\n"
-  expect fold(recording.parse(expanded(source))) == source
+  expect fold(expanded(source)) == source
 }
 
-fn expect_round_trip(csv: Str) { expect expanded(fold(recording.parse(csv))) == csv }
+fn expect_round_trip(csv: Str) { expect expanded(fold(csv)) == csv }
 
 test "nested repeats are recovered" {
   expect_recovered([
@@ -60,6 +61,37 @@ test "odd recordings expand to what they were" {
       "pattern,frames,n\na,1,0\na,1,2305843009213693951\na,1,0\na,1,0\na,1,4611686018427387902\n",
     )
   )
+}
+
+// The rows make the fold write the name in each kind of statement.
+fn expect_name_survives(name: Str) {
+  rows = [1, 0, 2, 3, 4, 0, 5, 6, 7, 8, 0, 9, 10, 11, 11].map(value => "{name},1,{value}\n")
+  passes = [0, 100, 200].flat_map(base => ["{name},2,{base}\n", "{name},3,7\n", "a,4,{base + 1}\n"])
+  expect_round_trip("pattern,frames,{name}\n{rows.join("")}{passes.join("")}")
+}
+
+test "a name comes back even if it's a word or a sign of the language" {
+  expect_name_survives(
+    each(
+      `show rest repeat sequence run rate setting set add step from by 5 -5 1s # ; { } a#b a;b`.words()
+        .list()
+    )
+  )
+  expect_name_survives(each(" ", " a", "a ", "\u{feff}", "\u{a0}", "grün"))
+}
+
+test "any name is either refused or comes back" (name: Text) {
+  if tokens.is_name(name) {
+    expect_name_survives(name)
+  } else if not name.has('\n') {
+    expect fold("pattern,frames\n{name},1\n") fails tokens.Mistake { line: 2, .. }
+  }
+}
+
+test "only a recording's line ends and byte-order mark don't come back" {
+  expect expanded(fold("\u{feff}pattern,frames\r\nred,1\nred,1\r\nred,1"))
+    == "pattern,frames\nred,1\nred,1\nred,1\n"
+  expect fold("pattern,frames\nred,1\rred,1\n") fails tokens.Mistake { line: 2, .. }
 }
 
 test "whatever a sequence plays expands back from its fold" (statements: List<model.Statement>) {

@@ -7,7 +7,6 @@ import ./fold
 import ./lookup
 import ./parser
 import ./plan { Plan }
-import ./recording
 import ./report
 import ./timing
 import ./tokens { Mistake }
@@ -46,6 +45,8 @@ fn decode(bytes: [u8]) -> Str {
 fn read_plan(file: cli.FileOrDash) -> Plan { read_file(file, parser.parse) }
 
 fn print(text: Str) {
+  claim if succeeds { io.printed() == text.bytes }
+
   io.with_stdout(add => add(text)) catch e { fail Failure.write_failed("{e}") }
 }
 
@@ -80,7 +81,7 @@ fn run(command: Command) {
       print(report.patterns(plan, totals.frames_by_pattern(plan)))
     }
     :expand(file) => print_expansion(read_plan(file))
-    :fold(file) => print(fold.fold(read_file(file, recording.parse)))
+    :fold(file) => print(read_file(file, fold.fold))
   }
 }
 

@@ -1,4 +1,6 @@
 // A flat recording, as CSV. The header is `pattern,frames` and then the names of the settings.
+part proofs/recording
+
 import big { Integer, Nat }
 import system
 import ./meaning { Show, as_numbers }
@@ -30,6 +32,23 @@ pub spec fn as_show(row: Row) -> Show {
   Show { pattern: row.pattern, frames: row.frames.value(), values: as_numbers(row.values) }
 }
 
+pub spec fn as_csv(recording: Recording) -> [u8] {
+  csv(recording.settings, recording.rows.map(row => as_show(row)))
+}
+
+// The text with an LF after each line, and no byte-order mark.
+pub spec fn with_plain_line_ends(text: Str) -> [u8] {
+  text.lines().flat_map(line => line.bytes + ['\n'])
+}
+
+// A text that's like that already isn't changed at all.
+pub proof fn plain_text_is_kept(text: Str) {
+  require text.ends_with("\n") and not text.has('\r') and not text.starts_with("\u{feff}")
+  claim with_plain_line_ends(text) == text.bytes
+
+  lines_rejoin(text.bytes)
+}
+
 pub fn header_line(settings: [Text]) -> Text {
   claim result == csv_header(settings)
 
@@ -51,10 +70,15 @@ pub fn Row.line(self) -> Text {
 // Accepts only lines that would be written back just as they are. Otherwise a folded recording
 // couldn't expand to exactly what it came from.
 pub fn parse(text: Str) -> Recording {
+  claim if succeeds { as_csv(result) == with_plain_line_ends(text) }
+
   lines = text.lines()
   settings = parse_header(lines.first() else "")
   var rows = List<Row>()
   for index in 1..lines.size {
+    invariant csv(settings, rows.map(row => as_show(row)))
+      == lines[..index].flat_map(line => line.bytes + ['\n'])
+
     rows.push(parse_row(lines[index], settings, line: index + 1))
   }
 
@@ -62,25 +86,34 @@ pub fn parse(text: Str) -> Recording {
 }
 
 fn parse_header(text: Str) -> List<Text> {
+  claim if succeeds { csv_header(result) == text.bytes + ['\n'] }
+
   cells = text.split(',').list()
   if cells is not ["pattern", "frames", ..] {
     fail Mistake { line: 1, message: "a recording has to begin with the header pattern,frames" }
   }
 
-  var settings = Set<Text>()
-  for name in cells[2..] {
+  var settings = List<Text>(), seen = Set<Text>()
+  for index, name in cells[2..] {
+    invariant settings.flat_map(setting => [','] + setting.bytes)
+      == after_commas(cells[2..][..index])
+
     if not is_name(name) { fail bad_cell(1, "a setting's name", name) }
-    if settings.has(name) {
+    if seen.has(name) {
       fail Mistake { line: 1, message: "\"{name}\" is listed twice" }
     }
 
-    settings.add(name)
+    seen.add(name)
+    settings.push(name)
   }
 
-  settings.keys()
+  proof cells_rejoin(text, cells)
+  settings
 }
 
 fn parse_row(text: Str, settings: [Text], line: Int) -> Row {
+  claim if succeeds { csv_row(as_show(result)) == text.bytes + ['\n'] }
+
   if text.is_empty() {
     fail Mistake { line, message: "a recording can't have a blank line" }
   }
@@ -96,12 +129,20 @@ fn parse_row(text: Str, settings: [Text], line: Int) -> Row {
   if frames.sign() <= 0 { fail bad_cell(line, "at least one frame", cells[1]) }
 
   var values = List<Integer>()
-  for cell in cells[2..] { values.push(parse_number(cell, line)) }
+  for index, cell in cells[2..] {
+    invariant as_numbers(values).flat_map(value => [','] + signed_decimal(value))
+      == after_commas(cells[2..][..index])
 
+    values.push(parse_number(cell, line))
+  }
+
+  proof cells_rejoin(text, cells)
   Row { pattern: cells[0], frames: frames.magnitude, values }
 }
 
 fn parse_number(cell: Str, line: Int) -> Integer {
+  claim if succeeds { signed_decimal(result.value()) == cell.bytes }
+
   number =
     Integer.parse_decimal(cell, system.no_limit) else fail bad_cell(line, "a whole number", cell)
   if number.decimal() != cell { fail bad_cell(line, "the plain form {number}", cell) }

@@ -1,6 +1,7 @@
 import ./lookup
 import ./model { Statement }
 import ./parser
+import ./totals
 
 table LineEnd | text: Str {
   lf          | "\n"
@@ -44,5 +45,21 @@ test "so does every way to nest three kinds of block" {
   innermost: List<Statement> = [:show(:red, 1), :add(:level, 1), :set(:heat, 0), :show(:green, 2)]
   for statements in wrappings(innermost).flat_map(wrappings).flat_map(wrappings) {
     expect_states(statements, :lf)
+  }
+}
+
+test "each line of the patterns matches the model" (statements: List<Statement>) {
+  holds = model.holds(statements)
+  whole = holds.sum(hold => hold.frames)
+  played =
+    holds.group_by(hold => hold.pattern).map((name, own) => (own.sum(hold => hold.frames), name))
+
+  plan = parser.parse(model.source(statements))
+  lines = patterns(plan, totals.frames_by_pattern(plan)).lines()
+  expect length(plan) == "{whole} frames\n" and lines.size == played.size + 1
+  for index, (frames, name) in played.sorted_by(((frames, name)) => (-frames, name[..])) {
+    share = frames.mul_div(10_000, whole, :half_even) else panic("it's at most 10,000")
+    expect lines[index + 1].words().list().join(" ")
+      == "{name} {frames} {share / 100}.{(share % 100).zero_pad(2)}%"
   }
 }

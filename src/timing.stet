@@ -52,6 +52,9 @@ pub data FrameCount { whole: Nat, is_exact: Bool }
 
 // Returns none for a time, if there's no rate.
 pub fn Span.frame_count(self, rate: Rate?) -> FrameCount? {
+  claim (result is none) == (self is :milliseconds(_) and rate is none)
+  claim if self is :frames(whole) { result == FrameCount { whole, is_exact: true } }
+
   match self {
     :frames(whole) => FrameCount { whole, is_exact: true }
     :milliseconds(time) => frames_in(time, try rate)

@@ -22,3 +22,29 @@ test "frames are shown as a time, cut off at the millisecond" {
   expect clock_time(Nat.from_u64(215_999), rate("60")) == "0:59:59.983"
   expect clock_time(Nat.from_u64(216_000_000), rate("60000/1001")) == "1001:00:00.000"
 }
+
+type Small = Int where 0 <= it <= 9999
+type Positive = Int where 1 <= it <= 9999
+
+test "times and frames agree with plain arithmetic" (
+  whole: Small,
+  part: Small,
+  top: Positive,
+  bottom: Positive,
+) {
+  (unit, per_day) = each(("d", 1), ("h", 24), ("m", 1440), ("s", 86_400), ("ms", 86_400_000))
+  numerator = (whole * 10_000 + part) * 86_400 * top
+  denominator = 10_000 * per_day * bottom
+  expect frames("{whole}.{part.zero_pad(4)}{unit}", "{top}/{bottom}")
+    == "{if numerator % denominator == 0 { "" } else { "over " }}{numerator / denominator}"
+}
+
+test "a clock time is the last whole millisecond" (count: u32, top: Positive, bottom: Positive) {
+  shown = clock_time(Nat.from_u64(count), rate("{top}/{bottom}"))
+  [hours, minutes, seconds, thousandths] = shown.split_in(ascii_set(":."))
+      .filter_map(part => part.to_int())
+    else panic("{shown} isn't a clock time")
+  expect minutes < 60 and seconds < 60 and shown.size == "{hours}:00:00.000".size
+  expect ((hours * 60 + minutes) * 60 + seconds) * 1000 + thousandths
+    == Int(count) * 1000 * bottom / top
+}

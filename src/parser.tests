@@ -1,3 +1,5 @@
+import ./model { Statement }
+
 fn length(text: Str) -> Text { "{parse(text).length()}" }
 
 fn mistake(text: Str) -> Text {
@@ -112,4 +114,43 @@ test "a statement may go on over several lines" {
   expect length("setting a 0\nrepeat 2\nstep a\nfrom 1\nby 1\n\{\nshow\nred\n3\n}") == "6"
   expect mistake("setting a 0\nrepeat 2\nstep a by x \{}")
     == `3: expected a whole number, but found "x"`
+}
+
+const bad_lines: List<Text> = [
+  "shwo red 1",
+  "show",
+  "show red",
+  "show red 0",
+  "show red 1.5",
+  "show red 1 000",
+  "show red 1s",
+  `show "red 1`,
+  "set level",
+  "set level 0.5",
+  "add depth 1",
+  "run nothing",
+  "setting level 1",
+  "repeat",
+  "repeat 2 rest 1",
+  "repeat 2 step level from 1",
+  "repeat -1 \{}",
+  `"rest" 1`,
+]
+
+test "a bad line anywhere in a good file is refused with its number" (
+  good: List<Statement>,
+  place: u16,
+) {
+  lines = model.source(good).lines()
+
+  // The model puts a repeat's steps and brace on a second line, which isn't a place for a
+  // statement.
+  places = List
+    .filled_by(lines.size - 1, index => index + 2)
+    .filter(index => not lines[index - 1].starts_with("repeat"))
+  at = places[Int(place) % places.size]
+  for bad in bad_lines {
+    text = "{lines[..at].join("\n")}\n{bad}\n\n{lines[at..].join("\n")}"
+    expect mistake(text).starts_with("{at + 1}: ")
+  }
 }

@@ -6,6 +6,8 @@ import ./meaning { Show, as_numbers, changed, item_count, play, play_passes, ste
 import ./plan { Plan, Repeat }
 import ./recording { Row, as_show }
 
+const one = Nat.from_u64(1)
+
 // A repeat that's being played.
 type Level {
   repeat: Repeat,
@@ -58,7 +60,7 @@ pub fn Player.new(plan: Plan) -> Player {
 
   values = plan.initial_values()
   prove as_numbers(values) == meaning.first_values(plan)
-  whole_test = Repeat { body: plan.blocks.size - 1, count: Nat.from_u64(1) }
+  whole_test = Repeat { body: plan.blocks.size - 1, count: one }
   Player { plan, levels: [Level { repeat: whole_test, outer_values: values }], values }
 }
 
@@ -115,7 +117,7 @@ fn Player.end_pass(edit self) {
 
   edit level = @levels[@levels.size - 1]
   @values = level.outer_values
-  level.pass = level.pass.add(Nat.from_u64(1))
+  level.pass = level.pass.add(one)
   level.next_item = 0
   if level.pass.compare(level.repeat.count) < 0 {
     level.repeat.begin_pass(edit @values, level.pass)

@@ -123,7 +123,9 @@ pub fn Repeat.begin_pass(self, edit values: List<Integer>, passes: Nat) {
       == meaning.stepped(as_numbers(old values), @steps[..index], passes.value())
 
     if step.start is some(start) { values[step.setting] = start }
-    values[step.setting] = values[step.setting].add(step.amount.mul(times))
+    if not passes.is_zero() {
+      values[step.setting] = values[step.setting].add(step.amount.mul(times))
+    }
   }
 }
 

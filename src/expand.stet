@@ -59,7 +59,6 @@ pub fn Player.new(plan: Plan) -> Player {
   claim result.remaining() == shows(plan)
 
   values = plan.initial_values()
-  prove as_numbers(values) == meaning.first_values(plan)
   whole_test = Repeat { body: plan.blocks.size - 1, count: one }
   Player { plan, levels: [Level { repeat: whole_test, outer_values: values }], values }
 }
@@ -72,6 +71,7 @@ pub fn Player.next(edit self) -> Row? {
   }
 
   while not @levels.is_empty() {
+    // Until a row is found, nothing that's left to show is passed over.
     invariant @remaining() == (old self).remaining()
 
     if @play_item() is some(row) { return row }

@@ -24,6 +24,8 @@ test "a bad file exits with 1, and a missing file or a bad command with 2" with 
   with_tool(() => {
     expect run_command("length -", input: "rest 1\n}")
       == refused("-:2: this brace has no block to close")
+    expect run_command("length -", input: "\u{feff}\n\n}")
+      == refused("-:3: this brace has no block to close")
     expect run_command("length -", input: ['\n', 0xff])
       == refused("-:2: this line isn't UTF-8 text")
     expect run_command("length -", input: ['\r', '\r', '\n', '\n', 0xff])
@@ -119,6 +121,8 @@ test "fold prints a sequence that expand turns back into the recording" with sce
     expect run_command("expand -", input: folded.stdout) == printed(log)
     expect run_command("fold -", input: "{log}red,60\n")
       == refused("-:12: expected 3 cells, but found 2")
+    expect run_command("fold -", input: "{log}\n")
+      == refused("-:12: a recording can't have a blank line")
   })
 }
 

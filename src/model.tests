@@ -111,7 +111,7 @@ fn write(statements: [Statement], parent: Str, edit sequences: List<Text>) -> Te
       :run_twice(body) => {
         inner = write(body, label, edit sequences)
         sequences.push("sequence {label} \{\n{inner}}\n\n")
-        text.add("run {label} #{label} first\nadd level 1; run {label} #{label} second\n")
+        text.add("run #{label} first\n{label}\nadd level 1; run {label} #{label} second\n")
       }
     }
   }

@@ -21,6 +21,20 @@ test "comments, quoted names and keywords as names" {
   expect length(`show "#FF0000; {full}" 1 show repeat 2 show grün 4`) == "7"
 }
 
+test "a tab separates words, a comma doesn't, and a quoted word is never a part of the syntax" {
+  expect length("\tshow\tred\t5\t") == "5"
+  expect mistake("show red , 5") == `1: expected a number of frames or a time, but found ","`
+  expect mistake(`repeat 2 "{" }`) == `1: expected an opening brace, but found "{"`
+  expect mistake(`{ rest 1 "}"`)
+    == `1: expected a statement, such as show, rest, repeat or run, but found "}"`
+}
+
+test "the innermost block that's left open is refused, on the line where it begins" {
+  opening = each("\{", "repeat 2\n\{")
+  expect mistake("\{\n\n{opening}\nrest 1\n") == "3: this block is never closed"
+  expect mistake("\n\nsequence a\n\{\nrest 1\n") == "3: this block is never closed"
+}
+
 test "LF, CR LF and CR each end one line, and any comment or quote on it" {
   end = each("\n", "\r\n", "\r")
   expect length("show red 1 # c{end}show green 5{end}") == "6"
@@ -63,6 +77,8 @@ test "a setting is defined once, at the top level, before it's changed" {
   expect mistake(`{ setting a 1 }`) == "1: a setting can't be defined inside a block"
   expect mistake("setting volts 3.3") == `1: expected a whole number, but found "3.3"`
   expect mistake(`setting a 1 repeat 2 step a by 1 step a by 2 {}`)
+    == `1: this repeat already steps "a"`
+  expect mistake(`setting a 1 setting b 1 repeat 2 step a by 1 step b by 1 step a by 2 {}`)
     == `1: this repeat already steps "a"`
   expect mistake(`setting a 1 repeat 2 step a from 1 {}`)
     == `1: expected "by" and the size of the step, but found "{"`
@@ -143,11 +159,10 @@ test "a bad line anywhere in a good file is refused with its number" (
 ) {
   lines = model.source(good).lines()
 
-  // The model puts a repeat's steps and brace on a second line, which isn't a place for a
-  // statement.
+  // A repeat or a run takes two lines in the model, and a new line can't go between those.
   places = List
     .filled_by(lines.size - 1, index => index + 2)
-    .filter(index => not lines[index - 1].starts_with("repeat"))
+    .filter(index => lines[index - 1].words().first() is not some("repeat" | "run"))
   at = places[Int(place) % places.size]
   for bad in bad_lines {
     text = "{lines[..at].join("\n")}\n{bad}\n\n{lines[at..].join("\n")}"

@@ -26,6 +26,7 @@ test "a row that wouldn't be written back as it is, is refused" {
   start = "pattern,frames,level\nred,1,1\n"
   expect rewritten("{start}\nred,1,1") == "3: a recording can't have a blank line"
   expect rewritten("{start}red,1") == "3: expected 3 cells, but found 2"
+  expect rewritten("{start}red,1,1,1") == "3: expected 3 cells, but found 4"
   expect rewritten("{start}\"red\",1,1") == `3: expected a pattern's name, but found ""red""`
   expect rewritten("{start}red,0,1") == `3: expected at least one frame, but found "0"`
   expect rewritten("{start}red,-1,1") == `3: expected at least one frame, but found "-1"`

@@ -16,6 +16,7 @@ Build it with `stet build -o tmp/panelseq`, and put that file on your PATH.
 
 A FILE of `-` is standard input. The exit code is 1 for a mistake in the file or a frame that it
 doesn't have, 2 for a bad command line or a file that can't be read, and 3 if output was lost.
+If its reader stops early, as `head` does, it ends quietly with 141.
 
 ## Sequence files
 This is examples/aging.seq.
@@ -116,21 +117,39 @@ byte-order mark. So `fold` refuses what couldn't come back, such as a blank line
 the shortest possible. A million rows take a few seconds, and 300 to 700 MB.
 
 ## What's proved and what's tested
-**Proved,** once a file has been parsed, and whenever an answer is given. These compare the answer
-with the fully unrolled test, in which a setting has its outer value again after each block.
+**Proved,** whenever an answer is given. These start from the parsed file, and compare the answer
+with the fully unrolled test, which src/meaning.stet defines.
 - The length is the number of frames in the unrolled test.
-- A lookup gives the pattern and the settings of that frame, and says that there's no such frame
-  only if the test has ended.
+- A lookup gives that frame's pattern and settings, its place in its `show`, and each pass and `run`
+  that it's inside, with the line that the parser noted. It says that there's no such frame only if
+  the test has ended.
 - Each pattern's total is the number of frames that show it.
+- `expand` prints the header and a row for each `show` that's played, and nothing else. Holding each
+  row for its frames gives the patterns and settings of the unrolled test.
+- In the unrolled test, a setting has its outer value again after each block, even if a `from` or a
+  `step` changed it. A pass starts a stepped setting at its `from`, or else at its outer value, plus
+  a step for each earlier pass.
+
+These are proved of the code that reads the input.
+- A recording that's accepted is written back as the same text, apart from its line ends and
+  byte-order mark. If its lines all end with LF and it has no such mark, that's the same bytes.
+- Reading a word of a sequence file as a whole number gives the value of its digits, or refuses it.
 - Given a time and a rate as fractions, the count of whole frames is right, and so is whether any
   time is left over.
 
-**Checked on every run:** `fold` parses and expands its own output, and prints it only if that gives
-the recording's columns and rows. The check uses the code of `expand`, which is only tested.
+**Checked on every run:** `fold` parses and plays its own output, and prints it only if that gives
+the recording. The check itself is proved: if it passes, `expand` prints the recording's text for
+that output, with LF line ends and no byte-order mark. If it didn't pass, `fold` would crash and
+print no sequence.
 
 **Only tested:**
-- Parsing (including what `from` means), expanding and printing. Generated sequences are compared
-  with a plain model that unrolls everything.
-- The passes and the range of frames that `at` prints, clock times and percentages.
-- That `fold` finds the loops and always passes its check, and that its rows come back byte for byte.
+- Parsing a sequence file: splitting it into lines, comments and words, which statements and blocks
+  those make, their line numbers, and reading times and rates. Generated sequences are compared with
+  a plain model that unrolls everything, and times with plain arithmetic.
+- That a mistake is refused, and with the right line. Bad lines are put into generated files.
+- The wording of `length`, `at` and `patterns`, including the range of frames, clock times,
+  percentages and order. It's compared with the model, or with plain arithmetic.
+- Reading the file and the command line, and handing each command's answer to the code that prints.
+- That a good file gets an answer, with no crash, and that `expand` comes to an end.
+- That `fold` finds the loops, and always passes its check.
 - That nothing is unrolled, with 200,000 levels of nesting and with 10^10000 frames.

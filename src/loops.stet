@@ -1,24 +1,32 @@
 // Chooses the outermost loops in a stretch of rows. It's greedy: the run that saves the most rows
 // is taken first, and the others make do with the rows that are left.
+//
+// Where a short cycle slips once, there's a long run for nearly every period, and they all overlap.
+// So turning a run down mustn't take a step for each of its rows.
+import sorted { SortedMap }
 import ./runs { Run }
 import ./sheet { Loop, Sheet }
+
+// The start of each loop that's been chosen, by its end.
+type Taken = SortedMap<Int, Int>
 
 // Returns loops that don't overlap, in order.
 pub fn choose(sheet: Sheet, start: Int, end: Int) -> List<Loop> {
   found = runs.find(sheet.fingerprints[start..end])
   crossings = count_crossings(found, end - start)
-  var waiting = Heap<Run>(), is_taken = List.filled(end - start, false), chosen = List<Loop>()
+  var waiting = Heap<Run>(), chosen = List<Loop>(), taken = Taken()
   for run in found { waiting.push(run, is_better) }
 
   while waiting.pop(is_better) is some(run) {
-    if is_taken[run.start..run.end].has(true) {
-      for part in free_parts(run, is_taken) { waiting.push(part, is_better) }
+    parts = free_parts(run, taken)
+    if parts != [run] {
+      for part in parts { waiting.push(part, is_better) }
       continue
     }
 
     first = best_start(run, crossings)
     passes = sheet.loop_at(start + first, run.period, run.passes()) else continue
-    is_taken[first..passes.end() - start].fill(true)
+    _ = taken.put(passes.end() - start, first)
     chosen.push(passes)
   }
 
@@ -32,18 +40,21 @@ fn is_better(a: Run, b: Run) -> Bool {
 
 fn rows_saved(run: Run) -> Int { (run.passes() - 1) * run.period }
 
-// Returns the parts of a run that no loop has taken, and that still have enough passes.
-fn free_parts(run: Run, is_taken: [Bool]) -> List<Run> {
+// Returns the parts of a run that no loop has taken, and that still have enough passes. Only a few
+// loops can overlap it, since each saved at least as many rows as it would.
+fn free_parts(run: Run, taken: Taken) -> List<Run> {
   var parts = List<Run>(), start = run.start
-  for end in run.start..=run.end {
-    if end < run.end and not is_taken[end] { continue }
+  for entry in taken.iter().greater_than(run.start) {
+    (loop_start, loop_end) = (entry.value, entry.key)
+    if loop_start >= run.end { break }
 
-    part = Run { ..run, start, end }
-    if part.passes() >= run.kind.fewest_passes { parts.push(part) }
-    start = end + 1
+    if start < loop_start { parts.push(Run { ..run, start, end: loop_start }) }
+    start = loop_end
   }
 
-  parts
+  if start < run.end { parts.push(Run { ..run, start }) }
+
+  parts.filter(part => part.passes() >= run.kind.fewest_passes)
 }
 
 // For each position, counts the runs that a cut just before it would split.

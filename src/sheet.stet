@@ -63,21 +63,19 @@ pub fn Sheet.holds(self, cell: Cell, setting: Int, start: Int, end: Int) -> Bool
 pub fn Sheet.loop_at(self, start: Int, period: Int, count: Int) -> Loop? {
   require count >= 2
 
-  for row in start..start + (count - 1) * period {
+  // This comes first because it's what turns a run down, and usually within a few rows. The rest
+  // reads every row, and only fails if different rows have the same fingerprint.
+  found = Loop { start, period, count, ramps: try @ramps(start, period) }
+
+  for row in start..found.end() - period {
     (this, next) = (@rows[row], @rows[row + period])
     if this.pattern != next.pattern or this.frames != next.frames { return none }
   }
 
-  var found = Loop { start, period, count, ramps: [] }
-  for setting in 0..@settings.size {
-    ramp = @first_ramp(start, period, setting)
-    for row in start..start + period {
-      if not @fits_ramp(row, period, setting, ramp) or not @is_steady(found, row, setting) {
-        return none
-      }
+  for row in start..start + period {
+    for setting in 0..@settings.size {
+      if not @is_steady(found, row, setting) { return none }
     }
-
-    found.ramps.push(ramp)
   }
 
   found
@@ -88,23 +86,26 @@ fn Sheet.rise(self, row: Int, period: Int, setting: Int) -> Integer {
   @rows[row + period].values[setting].sub(@rows[row].values[setting])
 }
 
-fn Sheet.first_ramp(self, start: Int, period: Int, setting: Int) -> Ramp? {
+// Returns how each setting steps from the first pass to the second, or none if a repeat can't do
+// that. It has just one step and one starting point for a setting. A row can stay out of the step
+// with a `set`, but not if it's relative, since that takes it out of all outer steps too.
+fn Sheet.ramps(self, start: Int, period: Int) -> List<Ramp?>? {
+  var ramps = List<Ramp?>.filled(@settings.size, none)
   for row in start..start + period {
-    amount = @rise(row, period, setting)
-    if not amount.is_zero() { return Ramp { first: @cell(row, setting), amount } }
+    for setting, edit ramp in ramps {
+      amount = @rise(row, period, setting)
+      is_relative = @is_relative(row, setting)
+      if amount.is_zero() and not is_relative { continue }
+
+      if ramp is some(earlier) {
+        if amount != earlier.amount or is_relative != earlier.first.is_relative { return none }
+      } else {
+        ramp = Ramp { first: @cell(row, setting), amount }
+      }
+    }
   }
 
-  none
-}
-
-// A repeat has just one step and one starting point for a setting. A row can also stay out of the
-// step with a `set`, but that takes it out of the steps of all outer repeats too.
-fn Sheet.fits_ramp(self, row: Int, period: Int, setting: Int, ramp: Ramp?) -> Bool {
-  step = ramp else return true
-  rise = @rise(row, period, setting)
-  if rise.is_zero() { return not @is_relative(row, setting) }
-
-  rise == step.amount and @is_relative(row, setting) == step.first.is_relative
+  ramps.map(ramp => if ramp is some(step) and step.amount.is_zero() { none } else { ramp })
 }
 
 // Whether a cell of the first pass changes in the same way on every pass.

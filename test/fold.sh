@@ -29,3 +29,14 @@ END
 # Noise has a great many short runs, and a slope that's rounded has overlapping ones at every scale.
 round_trip 'x = (x * 48271 + 1) % 2147483647; print (int(x / 8) % 2 ? "red" : "rest") ",1," x % 2 ",0"'
 round_trip 'print "red,1," int(i * 0.6180339887) ",0"'
+
+# A wide log whose columns all rise becomes one repeat with a great many steps.
+awk 'BEGIN {
+  for (row = 0; row < 4; row++) {
+    printf (row ? "red,1" : "pattern,frames")
+    for (column = 0; column < 500000; column++) printf ",%s", (row ? row : "zone" column)
+    print ""
+  }
+}' > wide.csv
+(ulimit -t 20; "$PROGRAM" fold wide.csv > folded.seq; "$PROGRAM" expand folded.seq | cmp - wide.csv)
+[ "$(grep -c '^repeat 3 step zone0 from 1 by 1 step ' folded.seq)" = 1 ]

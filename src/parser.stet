@@ -119,15 +119,18 @@ fn Parser.read_show(edit self, pattern: Str) {
 fn Parser.read_repeat(edit self) {
   line = @tokens.line()
   count = @tokens.read("a number of passes", numbers.parse_count)
-  var steps = List<Step>()
-  while @tokens.eat("step") { steps.push(@read_step(steps)) }
+  var steps = Map<Size, Step>()  // by setting
+  while @tokens.eat("step") {
+    step = @read_step(steps)
+    steps[step.setting] = step
+  }
 
-  @open_block(:repeat(count, steps), line)
+  @open_block(:repeat(count, steps.values()), line)
 }
 
-fn Parser.read_step(edit self, earlier: [Step]) -> Step {
+fn Parser.read_step(edit self, earlier: Map<Size, Step>) -> Step {
   setting = @read_setting()
-  if earlier.any(step => step.setting == setting) {
+  if earlier.has(setting) {
     fail @tokens.mistake("this repeat already steps \"{@plan.settings[setting].name}\"")
   }
 

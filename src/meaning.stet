@@ -1,7 +1,7 @@
 // What a plan means: the list of all of its frames, with every repeat unrolled. Only claims use
 // this, so the list is never built.
 import big { Integer }
-import ./plan { Change, Origin, Plan, Repeat, Step, frames_in }
+import ./plan { Change, Item, Origin, Plan, Repeat, Step, frames_in }
 
 // One play of a `show` statement.
 pub spec data Show { pattern: Text, frames: Int, values: List<Int> }
@@ -160,6 +160,43 @@ pub proof fn inner_changes_stay_inside(
       :change(change) =>
         inner_changes_stay_inside(plan, block, index + 1, changed(values, change), passes, setting)
       :repeat(_) => {}
+    }
+  }
+}
+
+// The values after these items, going by their own `set` and `add` alone. It never looks inside a
+// repeat, a run or an inner block.
+pub spec fn after_own_changes(values: [Int], items: [Item]) -> [Int] {
+  first = items.first() else return values
+  after_own_changes(
+    if first is :change(change) { changed(values, change) } else { values },
+    items[1..],
+  )
+}
+
+// The same holds if the block does change the setting, and for the inner blocks that come later:
+// from any `later` item on, a block plays just as if only its own changes had come before.
+pub proof fn outer_values_return(
+  plan: Plan,
+  block: Int,
+  index: Int,
+  later: Int,
+  values: [Int],
+  passes: [Pass],
+) {
+  require 0 <= block < plan.blocks.size and 0 <= index <= later <= item_count(plan, block)
+  decreases later - index
+
+  spec own_values = after_own_changes(values, plan.blocks[block].items[index..later])
+  spec frames = play(plan, block, index, values, passes)
+  spec rest = play(plan, block, later, own_values, passes)
+  claim rest.size <= frames.size and frames[frames.size - rest.size..] == rest
+
+  if index < later {
+    match plan.blocks[block].items[index] {
+      :change(change) =>
+        outer_values_return(plan, block, index + 1, later, changed(values, change), passes)
+      :show(_, _) | :repeat(_) => outer_values_return(plan, block, index + 1, later, values, passes)
     }
   }
 }

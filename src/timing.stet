@@ -50,10 +50,22 @@ fn parse_decimal(text: Str) -> Fraction? {
 // The whole frames in a span, and whether nothing is left over.
 pub data FrameCount { whole: Nat, is_exact: Bool }
 
+// Whether this is the count of whole frames in a time, and says truly if any time is left over.
+pub spec fn is_count_of(count: FrameCount, milliseconds: Fraction, rate: Rate) -> Bool {
+  // Both of these are in the same small unit of time.
+  time = milliseconds.numerator.value() * rate.numerator.value()
+  one_frame = 1000 * rate.denominator.value() * milliseconds.denominator.value()
+  count.whole.value() * one_frame <= time < (count.whole.value() + 1) * one_frame
+    and count.is_exact == (count.whole.value() * one_frame == time)
+}
+
 // Returns none for a time, if there's no rate.
 pub fn Span.frame_count(self, rate: Rate?) -> FrameCount? {
   claim (result is none) == (self is :milliseconds(_) and rate is none)
   claim if self is :frames(whole) { result == FrameCount { whole, is_exact: true } }
+  claim if self is :milliseconds(time) and rate is some(known_rate) {
+    result is some(count) and is_count_of(count, time, known_rate)
+  }
 
   match self {
     :frames(whole) => FrameCount { whole, is_exact: true }
@@ -62,11 +74,7 @@ pub fn Span.frame_count(self, rate: Rate?) -> FrameCount? {
 }
 
 fn frames_in(milliseconds: Fraction, rate: Rate) -> FrameCount {
-  // Both of these are in the same small unit of time.
-  spec time = milliseconds.numerator.value() * rate.numerator.value()
-  spec one_frame = 1000 * rate.denominator.value() * milliseconds.denominator.value()
-  claim result.whole.value() * one_frame <= time < (result.whole.value() + 1) * one_frame
-  claim result.is_exact == (result.whole.value() * one_frame == time)
+  claim is_count_of(result, milliseconds, rate)
 
   divisor = times(milliseconds.denominator.mul(rate.denominator), 1000)
   division = divide(milliseconds.numerator.mul(rate.numerator), divisor)

@@ -5,14 +5,17 @@ import system
 // Whether the text is this number's digits, with nothing else but underscores.
 pub spec fn is_written(number: Int, text: [u8]) -> Bool {
   digits = text.replace("_", "")
-  digits.size > 0
-    and digits.all(digit => '0' <= digit <= '9')
-    and number == value_of_digits(digits, 10)
+  is_digits(digits) and number == value_of_digits(digits, 10)
+}
+
+pub spec fn is_digits(text: [u8]) -> Bool {
+  text.size > 0 and text.all(digit => '0' <= digit <= '9')
 }
 
 // Reads digits, which may be grouped as in 1_000_000.
 pub fn parse_count(text: Str) -> Nat? {
   claim if result is some(count) { is_written(count.value(), text) }
+  claim if is_digits(text) { result is not none }
 
   if text.split('_').any(group => group.is_empty()) { return none }
   Nat.parse_decimal(text.replace("_", ""), system.no_limit)
@@ -27,6 +30,8 @@ pub fn parse_value(text: Str) -> Integer? {
       is_written(number.value(), text.trim_prefix("+"))
     }
   }
+
+  claim if is_digits(text.trim_prefix("-")) { result is not none }
 
   if text.strip_prefix("-") is some(digits) { return (try parse_count(digits)).to_integer().neg() }
   (try parse_count(text.trim_prefix("+"))).to_integer()

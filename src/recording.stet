@@ -142,6 +142,9 @@ fn parse_row(text: Str, settings: [Text], line: Int) -> Row {
 
 fn parse_number(cell: Str, line: Int) -> Integer {
   claim if succeeds { signed_decimal(result.value()) == cell.bytes }
+  claim every written: Integer {
+    if cell == signed_decimal(written.value()) { succeeds }
+  }
 
   number =
     Integer.parse_decimal(cell, system.no_limit) else fail bad_cell(line, "a whole number", cell)

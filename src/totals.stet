@@ -20,6 +20,8 @@ pub fn frames_by_pattern(plan: Plan) -> Map<Text, Nat> {
   spec unplayed = plays
   plays[plays.size - 1] = Nat.from_u64(1)
   proof none_pending(plan, unplayed, plays.size)
+
+  // So at first, all that's pending is one play of the whole test.
   proof pending_after_change(plan, unplayed, plays, last, plays.size)
 
   // Only later blocks repeat a block, so its count is complete by the time that it's reached.

@@ -114,7 +114,15 @@ $ panelseq fold examples/log.csv | panelseq expand - | cmp - examples/log.csv
 Expanding a fold gives back the same bytes, except that every line ends with LF and there's no
 byte-order mark. So `fold` refuses what couldn't come back, such as a blank line, a quoted cell or
 `007`. It finds a repeat from two passes, and a step from three. The result is short, but not always
-the shortest possible. A million rows take a few seconds, and 300 to 700 MB.
+the shortest possible.
+
+## Time and memory
+- `fold` takes a few seconds for a million rows. With one or two settings, it needs about 300 MB if
+  they fold well, and up to 1 GB if they don't. With eight that change in every row, it's 2.7 GB.
+- Each block's length is kept in full, so memory grows with the square of the depth if every level
+  multiplies the length. `repeat 10` takes 150 MB when it's nested 25,000 deep, and 2 GB at 100,000.
+- `expand` keeps a copy of the settings for each block that it's inside.
+- `at` goes through the statements above each frame, which takes about 25 ms for a million of them.
 
 ## What's proved and what's tested
 **Proved,** whenever an answer is given. These start from the parsed file, and compare the answer
@@ -127,13 +135,15 @@ with the fully unrolled test, which src/meaning.stet defines.
 - `expand` prints the header and a row for each `show` that's played, and nothing else. Holding each
   row for its frames gives the patterns and settings of the unrolled test.
 - In the unrolled test, a setting has its outer value again after each block, even if a `from` or a
-  `step` changed it. A pass starts a stepped setting at its `from`, or else at its outer value, plus
-  a step for each earlier pass.
+  `step` changed it: what follows plays as if only the outer block's own `set` and `add` had come
+  before. A pass starts a stepped setting at its `from`, or else at its outer value, plus a step for
+  each earlier pass.
 
 These are proved of the code that reads the input.
 - A recording that's accepted is written back as the same text, apart from its line ends and
   byte-order mark. If its lines all end with LF and it has no such mark, that's the same bytes.
 - Reading a word of a sequence file as a whole number gives the value of its digits, or refuses it.
+  Plain digits are read however many there are, and so is a plainly written number in a recording.
 - Given a time and a rate as fractions, the count of whole frames is right, and so is whether any
   time is left over.
 
@@ -152,4 +162,6 @@ print no sequence.
 - Reading the file and the command line, and handing each command's answer to the code that prints.
 - That a good file gets an answer, with no crash, and that `expand` comes to an end.
 - That `fold` finds the loops, and always passes its check.
-- That nothing is unrolled, with 200,000 levels of nesting and with 10^10000 frames.
+- That `fold` stays quick on regular and noisy logs, on cycles that slip partway, and on wide logs.
+- That nothing is unrolled, in one file with 200,000 levels of nesting and another with 10^10000
+  frames.

@@ -143,8 +143,7 @@ test "the final check rejects a sequence that differs in any way" {
   )
 }
 
-// Here and below, work that grows with the square of the rows runs into the limit on a test's
-// steps.
+// Work that grows with the square of the rows would run into the limit on a test's steps.
 test "a long flicker that drops one frame is folded without a long wait" {
   half = "red,1\ngreen,1\n".repeat(100_000) + "red,1\n"
   expect fold("pattern,frames\n{half}{half}").lines() == [

@@ -59,7 +59,7 @@ fn print_expansion(plan: Plan) {
 }
 
 fn describe_frame(plan: Plan, argument: Str) -> Text {
-  span = timing.parse_span(argument)
+  span = timing.parse_position(argument)
     else fail Failure.bad_argument("\"{argument}\" isn't a frame or a time")
   count = span.frame_count(plan.rate) else fail Failure.refused("a time needs a rate in the file")
   frame = count.whole  // A time that's partway through a frame means that frame.

@@ -101,6 +101,25 @@ test "at takes a time, if the file has a rate" with scenarios {
   })
 }
 
+test "at takes a clock time, but a sequence file doesn't" with scenarios {
+  with_tool(() => {
+    input = "rate 60\nshow red 90m\nshow green 1h\n"
+    expect run_command("at - 1:29:59.999 1:30:00", input: input) == printed("""
+      frame 323999 (1:29:59.983)
+        pattern: red (frames 0 to 323999)
+      frame 324000 (1:30:00.000)
+        pattern: green (frames 324000 to 539999)
+
+      """)
+    expect run_command("at - 1:60:00", input: input)
+      == CommandResult { exit_code: 2, stderr: "panelseq: \"1:60:00\" isn't a frame or a time\n" }
+    expect run_command("at - 0:00:01", input: "rest 100")
+      == refused("a time needs a rate in the file")
+    expect run_command("length -", input: "rate 60; rest 0:00:01")
+      == refused("-:1: expected a number of frames or a time, but found \"0:00:01\"")
+  })
+}
+
 const log: Str = embed "../examples/log.csv"
 
 test "fold prints a sequence that expand turns back into the recording" with scenarios {

@@ -38,6 +38,25 @@ pub fn parse_span(text: Str) -> Span? {
   :milliseconds(Fraction { ..number, numerator: times(number.numerator, unit.milliseconds) })
 }
 
+// Reads a place in a test, as the command line gives it: a span from the start, or a clock time.
+pub fn parse_position(text: Str) -> Span? {
+  if text.has(':') { :milliseconds(try parse_clock_time(text)) } else { parse_span(text) }
+}
+
+// Reads a time such as 312:47:15 or 0:00:02.75, and returns its milliseconds.
+fn parse_clock_time(text: Str) -> Fraction? {
+  [hours, minutes, seconds] = text.split(':').list() else return none
+  if not is_sixtieth(minutes) or not is_sixtieth(seconds.cut('.').0) { return none }
+
+  whole_minutes =
+    times(try Nat.parse_decimal(hours, system.no_limit), 60).add(try Nat.parse_decimal(minutes))
+  rest = try parse_decimal(seconds)
+  all_seconds = times(whole_minutes, 60).mul(rest.denominator).add(rest.numerator)
+  Fraction { ..rest, numerator: times(all_seconds, Unit.s.milliseconds) }
+}
+
+fn is_sixtieth(text: Str) -> Bool { text.bytes is ['0'..='5', '0'..='9'] }
+
 fn parse_decimal(text: Str) -> Fraction? {
   (before, after) = text.cut('.')
   whole = try numbers.parse_count(before)

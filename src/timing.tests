@@ -1,7 +1,7 @@
 fn rate(text: Str) -> Rate { parse_rate(text) else panic("a bad rate in a test") }
 
-fn frames(span: Str, per_second: Str) -> Text {
-  count = parse_span(span)?.frame_count(rate(per_second)) else return "refused"
+fn frames(position: Str, per_second: Str) -> Text {
+  count = parse_position(position)?.frame_count(rate(per_second)) else return "refused"
   if count.is_exact { "{count.whole}" } else { "over {count.whole}" }
 }
 
@@ -16,6 +16,27 @@ test "a time is turned into frames without rounding" {
 
 expect frames(each("", "s", "1.s", ".5s", "1.5", "-1s", "1sm", "1h30m", "1x"), "60") == "refused"
 expect parse_rate(each("0", "0.0", "0/1", "1/0", "1/", "-60", "60Hz")) is none
+
+test "a clock time is read exactly, however many digits its hours and decimals have" {
+  expect frames(each("312:47:15", "000312:47:15.000"), "60") == "67562100"
+  expect frames("0:00:02.75", "59.94") == "over 164"
+  expect frames("0:59:59.99999999999999999999999", "60") == "over 215999"
+  expect frames("1{"0".repeat(6000)}:00:00", "1") == "36{"0".repeat(6002)}"
+}
+
+test "a malformed clock time is refused" {
+  for shape in ["1:00", "1:00:00:00", ":00:00", "1::00", "1:00:", "::", "1:00:00s", " 1:00:00"] {
+    expect parse_position(shape) is none
+  }
+
+  expect parse_position("{each("-1", "+1", "1_000", "1.5", "1h")}:00:00") is none
+  for part in ["60", "99", "5", "005", "+5", "-5", "1_0", "5 "] {
+    expect parse_position("1:{part}:00") is none and parse_position("1:00:{part}") is none
+  }
+
+  expect parse_position("1:00:00{each(".", ".5.5", ".5_0", ".-5", ",5")}") is none
+  expect parse_position("1:00.5:00") is none
+}
 
 test "frames are shown as a time, cut off at the millisecond" {
   expect clock_time(Nat.zero(), rate("60")) == "0:00:00.000"
@@ -37,6 +58,21 @@ test "times and frames agree with plain arithmetic" (
   denominator = 10_000 * per_day * bottom
   expect frames("{whole}.{part.zero_pad(4)}{unit}", "{top}/{bottom}")
     == "{if numerator % denominator == 0 { "" } else { "over " }}{numerator / denominator}"
+}
+
+type Sixtieth = Int where 0 <= it < 60
+
+test "a clock time is the same as its seconds" (
+  hours: Small,
+  minutes: Sixtieth,
+  seconds: Sixtieth,
+  part: Small?,
+  top: Positive,
+  bottom: Positive,
+) {
+  decimals = if part is some(digits) { ".0{digits}" } else { "" }
+  expect frames("{hours}:{minutes.zero_pad(2)}:{seconds.zero_pad(2)}{decimals}", "{top}/{bottom}")
+    == frames("{hours * 3600 + minutes * 60 + seconds}{decimals}s", "{top}/{bottom}")
 }
 
 test "a clock time is the last whole millisecond" (count: u32, top: Positive, bottom: Positive) {

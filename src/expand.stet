@@ -2,7 +2,7 @@
 part proofs/expand
 
 import big { Integer, Nat }
-import ./meaning { Show, as_numbers, changed, item_count, play, play_passes, stepped, unrolled }
+import ./meaning { Show, as_numbers, changed, in_pass, item_count, play, play_passes, unrolled }
 import ./plan { Plan, Repeat }
 import ./recording { Row, as_show }
 

@@ -58,7 +58,7 @@ pub spec fn play_passes(
     plan,
     repeat.body,
     0,
-    stepped(values, repeat.steps, count - 1),
+    in_pass(values, repeat, count - 1),
     inside(passes, repeat, count - 1),
   )
 }
@@ -84,6 +84,11 @@ pub spec fn changed(values: [Int], change: Change) -> [Int] {
   }
 }
 
+// The values at the start of a repeat's pass. A repeat that's read from a file has skipped none.
+pub spec fn in_pass(values: [Int], repeat: Repeat, index: Int) -> [Int] {
+  stepped(values, repeat.steps, repeat.skipped.value() + index)
+}
+
 // The values at the start of a pass that has `passes` others before it.
 pub spec fn stepped(values: [Int], steps: [Step], passes: Int) -> [Int] {
   last = steps.last() else return values
@@ -102,12 +107,12 @@ pub spec fn stepped(values: [Int], steps: [Step], passes: Int) -> [Int] {
 pub proof fn value_in_pass(values: [Int], steps: [Step], passes: Int, setting: Size) {
   require setting < values.size
 
-  spec in_pass = stepped(values, steps, passes)
+  spec at_start = stepped(values, steps, passes)
   spec own_steps = steps.filter(step => step.setting == setting)
-  claim in_pass.size == values.size
-  claim if own_steps.is_empty() { in_pass[setting] == values[setting] }
+  claim at_start.size == values.size
+  claim if own_steps.is_empty() { at_start[setting] == values[setting] }
   claim if own_steps is [step] {
-    in_pass[setting] == (step.start?.value() else values[setting]) + passes * step.amount.value()
+    at_start[setting] == (step.start?.value() else values[setting]) + passes * step.amount.value()
   }
 
   if not steps.is_empty() {
@@ -230,7 +235,7 @@ pub proof fn size_of_passes(plan: Plan, repeat: Repeat, count: Int, values: [Int
       plan,
       repeat.body,
       0,
-      stepped(values, repeat.steps, count - 1),
+      in_pass(values, repeat, count - 1),
       inside(passes, repeat, count - 1),
     )
   }
@@ -252,18 +257,12 @@ pub proof fn frame_of_pass(
 
   spec frames = play_passes(plan, repeat, count, values, passes)
   spec body =
-    play(plan, repeat.body, 0, stepped(values, repeat.steps, pass), inside(passes, repeat, pass))
+    play(plan, repeat.body, 0, in_pass(values, repeat, pass), inside(passes, repeat, pass))
   spec at = plan.blocks[repeat.body].length.value() * pass + offset
   claim at < frames.size and offset < body.size and frames[at] == body[offset]
 
   size_of_passes(plan, repeat, count - 1, values, passes)
-  size_of_play(
-    plan,
-    repeat.body,
-    0,
-    stepped(values, repeat.steps, pass),
-    inside(passes, repeat, pass),
-  )
+  size_of_play(plan, repeat.body, 0, in_pass(values, repeat, pass), inside(passes, repeat, pass))
   if pass < count - 1 {
     frame_of_pass(plan, repeat, count - 1, values, passes, pass, offset)
   }

@@ -61,6 +61,29 @@ fn ramped(outer: Int, ramp: Ramp?, pass: Int) -> Int {
   start + pass * given.amount
 }
 
+// Returns a hold of one frame for each frame.
+pub fn frames(all: [Hold]) -> List<Hold> {
+  all.flat_map(hold => List.filled(hold.frames, Hold { ..hold, frames: 1, passes: [] }))
+}
+
+// Returns every way to nest three kinds of block. Generated statements are seldom this deep and
+// also have frames at the bottom.
+pub fn nestings() -> List<List<Statement>> {
+  innermost: List<Statement> = [:show(:red, 1), :add(:level, 1), :set(:heat, 0), :show(:green, 2)]
+  wrappings(innermost).flat_map(wrappings).flat_map(wrappings)
+}
+
+fn wrappings(body: [Statement]) -> List<List<Statement>> {
+  after: Statement = :show(:rest, 2)
+  [
+    [:block(body), after],
+    [:run_twice(body), after],
+    [:set(:level, 3), :repeat(2, none, none, body), after],
+    [:repeat(3, Ramp { start: none, amount: 2 }, none, body), after],
+    [:repeat(2, Ramp { start: -1, amount: 3 }, Ramp { start: none, amount: -1 }, body), after],
+  ]
+}
+
 pub fn csv(all: [Hold]) -> Text {
   rows = all.map(hold => "{hold.pattern},{hold.frames},{hold.level},{hold.heat}\n")
   "pattern,frames,level,heat\n{rows.join("")}"

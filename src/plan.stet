@@ -17,7 +17,13 @@ pub type Change = set(setting: Size, value: Integer) | add(setting: Size, amount
 
 // Plays the block at the index `body`, `count` times. Running a named sequence is a repeat of one
 // pass, and so is a plain block.
-pub data Repeat { body: Size, count: Nat, steps: List<Step> = [], origin: Origin = :plain_block }
+pub data Repeat {
+  body: Size,
+  count: Nat,
+  steps: List<Step> = [],
+  origin: Origin = :plain_block,
+  skipped: Nat = Nat.zero(),  // earlier passes that a window cut off, whose steps still count
+}
 
 // Each pass starts with this setting `amount` higher than the pass before it did. The first has
 // the value `start`, or else the one from outside the repeat.
@@ -115,15 +121,15 @@ pub fn Change.apply(self, edit values: List<Integer>) {
 
 // Turns the values from outside the repeat into those of a pass that has `passes` others before it.
 pub fn Repeat.begin_pass(self, edit values: List<Integer>, passes: Nat) {
-  claim as_numbers(values) == meaning.stepped(as_numbers(old values), @steps, passes.value())
+  claim as_numbers(values) == meaning.in_pass(as_numbers(old values), self, passes.value())
 
-  times = passes.to_integer()
+  times = @skipped.add(passes).to_integer()
   for index, step in @steps {
     invariant as_numbers(values)
-      == meaning.stepped(as_numbers(old values), @steps[..index], passes.value())
+      == meaning.stepped(as_numbers(old values), @steps[..index], times.value())
 
     if step.start is some(start) { values[step.setting] = start }
-    if not passes.is_zero() {
+    if not times.is_zero() {
       values[step.setting] = values[step.setting].add(step.amount.mul(times))
     }
   }

@@ -26,26 +26,8 @@ test "all that's printed about a frame matches the model" (
   expect_states(statements, line_end)
 }
 
-// Generated statements are seldom this deep and also have frames at the bottom.
-fn wrappings(body: [Statement]) -> List<List<Statement>> {
-  after: Statement = :show(:rest, 2)
-  [
-    [:block(body), after],
-    [:run_twice(body), after],
-    [:set(:level, 3), :repeat(2, none, none, body), after],
-    [:repeat(3, model.Ramp { start: none, amount: 2 }, none, body), after],
-    [
-      :repeat(2, model.Ramp { start: -1, amount: 3 }, model.Ramp { start: none, amount: -1 }, body),
-      after,
-    ],
-  ]
-}
-
 test "so does every way to nest three kinds of block" {
-  innermost: List<Statement> = [:show(:red, 1), :add(:level, 1), :set(:heat, 0), :show(:green, 2)]
-  for statements in wrappings(innermost).flat_map(wrappings).flat_map(wrappings) {
-    expect_states(statements, :lf)
-  }
+  for statements in model.nestings() { expect_states(statements, :lf) }
 }
 
 test "each line of the patterns matches the model" (statements: List<Statement>) {

@@ -2,7 +2,7 @@
 part proofs/totals
 
 import big { Nat }
-import ./meaning { Pass, inside, item_count, play, play_passes, stepped, unrolled }
+import ./meaning { Pass, in_pass, inside, item_count, play, play_passes, unrolled }
 import ./plan { Item, Plan, Repeat }
 
 pub spec fn total_of(totals: Map<Text, Nat>, pattern: Text) -> Int {

@@ -24,7 +24,7 @@ spec fn shows_from_pass(plan: Plan, repeat: Repeat, pass: Int, values: [Int]) ->
 
   if pass >= repeat.count.value() { return [] }
 
-  shows_in(plan, repeat.body, 0, stepped(values, repeat.steps, pass))
+  shows_in(plan, repeat.body, 0, in_pass(values, repeat, pass))
     + shows_from_pass(plan, repeat, pass + 1, values)
 }
 
@@ -84,7 +84,7 @@ proof fn frames_of_passes(
       plan,
       repeat.body,
       0,
-      stepped(values, repeat.steps, pass),
+      in_pass(values, repeat, pass),
       meaning.inside(passes, repeat, pass),
     )
   }

@@ -93,7 +93,7 @@ proof fn count_in_passes(
       plan,
       repeat.body,
       0,
-      stepped(values, repeat.steps, count - 1),
+      in_pass(values, repeat, count - 1),
       inside(passes, repeat, count - 1),
       pattern,
     )

@@ -1,4 +1,5 @@
 // The panelseq command. Only this module reads files or prints.
+import big { Nat }
 import cli
 import io
 import system
@@ -8,21 +9,28 @@ import ./lookup
 import ./parser
 import ./plan { Plan }
 import ./report
-import ./timing
+import ./timing { Span }
 import ./tokens { Mistake }
 import ./totals
+import ./window
 
 // Answers questions about a display panel's test sequence. A FILE of - is standard input.
 type Command =
   | length(file: cli.FileOrDash)              // print the total length
   | at(file: cli.FileOrDash, frames: Frames)  // print the state at each frame or time
-  | patterns(file: cli.FileOrDash)            // print the time spent on each pattern
+  | patterns(file: cli.FileOrDash, Scope)     // print the time spent on each pattern
   | expand(file: cli.FileOrDash)              // unroll a sequence into a CSV recording
   | fold(file: cli.FileOrDash)                // turn a CSV recording into nested repeats
 
 type Frames = List<Text> where it.size > 0
 
+data Scope {
+  from: Text?,  // start at this frame or time, such as 600, 1.5h or 312:47:15
+  to: Text?,    // stop just before this frame or time
+}
+
 Command is cli.Cli
+Scope is cli.Cli { from as "--from START", to as "--to END" }
 
 type Failure = refused(Text) | bad_argument(Text) | read_failed(Text) | write_failed(Text)
 
@@ -58,15 +66,49 @@ fn print_expansion(plan: Plan) {
   }
 }
 
-fn describe_frame(plan: Plan, argument: Str) -> Text {
-  span = timing.parse_position(argument)
+fn read_position(argument: Str) -> Span {
+  timing.parse_position(argument)
     else fail Failure.bad_argument("\"{argument}\" isn't a frame or a time")
-  count = span.frame_count(plan.rate) else fail Failure.refused("a time needs a rate in the file")
-  frame = count.whole  // A time that's partway through a frame means that frame.
+}
+
+// A time that's partway through a frame means that frame.
+fn frame_at(plan: Plan, position: Span) -> Nat {
+  position.frame_count(plan.rate)?.whole
+    else fail Failure.refused("a time needs a rate in the file")
+}
+
+fn describe_frame(plan: Plan, argument: Str) -> Text {
+  frame = frame_at(plan, read_position(argument))
   state = lookup.state_at(plan, frame) else fail Failure.refused(
     "there's no frame {frame}: the test has {plan.length()} frames, counted from 0"
   )
   report.state(plan, frame, state)
+}
+
+fn cut_window(take plan: Plan, from: Span?, to: Span?) -> Plan {
+  length = plan.length()
+  start = if from is some(position) { frame_at(plan, position) } else { Nat.zero() }
+  end = if to is some(position) { frame_at(plan, position) } else { plan.length() }
+  if start.compare(length) > 0 {
+    fail Failure.refused("the window starts at frame {start}, but the test has {length} frames")
+  }
+
+  if end.compare(length) > 0 {
+    fail Failure.refused("the window ends at frame {end}, but the test has {length} frames")
+  }
+
+  if start.compare(end) > 0 {
+    fail Failure.refused("the window starts at frame {start}, after its end at frame {end}")
+  }
+
+  window.between(plan, start, end)
+}
+
+fn describe_patterns(file: cli.FileOrDash, scope: Scope) -> Text {
+  from = scope.from.map(argument => read_position(argument))
+  to = scope.to.map(argument => read_position(argument))
+  plan = cut_window(read_plan(file), from, to)
+  report.patterns(plan, totals.frames_by_pattern(plan))
 }
 
 fn run(command: Command) {
@@ -76,10 +118,7 @@ fn run(command: Command) {
       plan = read_plan(file)
       print(frames.map(frame => describe_frame(plan, frame)).join(""))
     }
-    :patterns(file) => {
-      plan = read_plan(file)
-      print(report.patterns(plan, totals.frames_by_pattern(plan)))
-    }
+    :patterns(file, scope) => print(describe_patterns(file, scope))
     :expand(file) => print_expansion(read_plan(file))
     :fold(file) => print(read_file(file, fold.fold))
   }

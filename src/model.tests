@@ -66,6 +66,19 @@ pub fn frames(all: [Hold]) -> List<Hold> {
   all.flat_map(hold => List.filled(hold.frames, Hold { ..hold, frames: 1, passes: [] }))
 }
 
+// Counts frames by their pattern and their values of these knobs.
+pub fn split(all: [Hold], knobs: [Knob]) -> Map<(Text, List<Int>), Int> {
+  var counts = Map<(Text, List<Int>), Int>()
+  for hold in all {
+    values = knobs.map(knob => if knob is :level { hold.level } else { hold.heat })
+    counts.get_or_insert((hold.pattern, values), 0) += hold.frames
+  }
+
+  counts
+}
+
+pub const splits: List<List<Knob>> = [[:level], [:heat], [:level, :heat], [:heat, :level]]
+
 // Returns every way to nest three kinds of block. Generated statements are seldom this deep and
 // also have frames at the bottom.
 pub fn nestings() -> List<List<Statement>> {

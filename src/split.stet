@@ -1,0 +1,157 @@
+// Adds up the frames for each combination of a pattern and some settings' values.
+//
+// Each block is tallied once, for the values that one real play of it starts with. Another play
+// gives the same lines, except that a value moves with the start unless a `set` or a `from` inside
+// has fixed it. So a block keeps a tally for each choice of columns that move, and a ramp in a
+// column that doesn't move only multiplies the frames.
+import big { Integer, Nat }
+import ./plan { Change, Plan, Repeat }
+import ./tally { Line, Lines, Tally }
+
+pub const max_lines = 100_000
+
+const zero = Integer.from_int(0)
+
+// The columns' values at some point in a block's tallied play, and which of them can be different
+// in another play. Knowing that one can't saves keeping tallies apart for it.
+data Point { values: List<Integer>, moves: List<Bool> }
+
+// A repeat in a block. `first_pass` is a point in that block, and not in the body.
+data Use { body: Size, first_pass: Point, passes: Nat, stride: List<Integer> }
+
+// A block that's played.
+type Summary {
+  start: Point,
+  tallies: Map<List<Bool>, Tally> = Map(),  // by which columns move
+  uses: List<(Use, Nat)> = [],              // that aren't in the tallies yet, and how many of each
+  users: Size = 0,                          // the uses of this block that still need its tallies
+}
+
+type Splitter {
+  columns: Map<Size, Size>,               // by setting
+  summaries: Map<Size, Summary> = Map(),  // by block
+  lines: Lines,
+}
+
+// Returns each line that's played, with its frames, in no particular order. Fails if there are more
+// than `limit`. No setting may be given twice.
+pub fn by_settings(plan: Plan, settings: [Size], limit: Size = max_lines) -> List<(Line, Nat)> {
+  var splitter = Splitter { columns: Map(), lines: Lines(limit) }
+  for column, setting in settings { splitter.columns[setting] = column }
+
+  whole_test = plan.blocks.size - 1
+  values = settings.map(setting => plan.settings[setting].initial)
+  fixed = List.filled(settings.size, false)
+  splitter.summaries[whole_test] = Summary { start: Point { values, moves: fixed } }
+
+  // Only later blocks repeat a block, so all of its starts are known by the time that it's reached.
+  for block in reverse 0..plan.blocks.size {
+    if splitter.summaries.has(block) { splitter.read_block(plan, block) }
+  }
+
+  splitter.add_all_uses(whole_test)
+  splitter.summaries[whole_test].tallies.get(fixed)?.entries(splitter.lines) else []
+}
+
+// Tallies a block's own shows, and lists its repeats.
+fn Splitter.read_block(edit self, plan: Plan, block: Size) {
+  var point = copy @summaries[block].start, uses = Map<Use, Nat>()
+  for item in plan.blocks[block].items {
+    match item {
+      :show(pattern, frames) => {
+        edit own = @summaries[block].tallies.get_or_insert(point.moves, Tally())
+        own.count(Line { pattern, values: point.values }, frames, edit @lines)
+      }
+      :change(change) => point.apply(change, @columns)
+      :repeat(repeat) => if not plan.length_of(item).is_zero() {
+        edit copies = uses.get_or_insert(use_of(repeat, point, @columns), Nat.zero())
+        copies = copies.add(Nat.from_u64(1))
+      }
+    }
+  }
+
+  for use, _ in uses { @note_starts(use) }
+
+  @summaries[block].uses = uses.into_list()
+}
+
+fn Point.apply(edit self, change: Change, columns: Map<Size, Size>) {
+  match change {
+    :set(setting, value) => if columns.get(setting) is some(column) {
+      @values[column] = value
+      @moves[column] = false
+    }
+    :add(setting, amount) => if columns.get(setting) is some(column) {
+      @values[column] = @values[column].add(amount)
+    }
+  }
+}
+
+fn use_of(repeat: Repeat, outside: Point, columns: Map<Size, Size>) -> Use {
+  var first_pass = outside, stride = List.filled(columns.size, zero)
+  for step in repeat.steps {
+    column = columns.get(step.setting) else continue
+    if step.start is some(start) { first_pass.apply(:set(step.setting, start), columns) }
+    first_pass.apply(:add(step.setting, step.amount.mul(repeat.skipped.to_integer())), columns)
+    if repeat.count != Nat.from_u64(1) { stride[column] = step.amount }
+  }
+
+  Use { body: repeat.body, first_pass, passes: repeat.count, stride }
+}
+
+// The first use of a block gives the play that's tallied. Each marks the columns that it can start
+// at another value.
+fn Splitter.note_starts(edit self, use: Use) {
+  edit body = @summaries.get_or_insert(use.body, Summary { start: use.first_pass })
+  body.users += 1
+  for column, edit moves in body.start.moves {
+    moves = moves
+      or use.first_pass.moves[column]
+      or use.first_pass.values[column] != body.start.values[column]
+      or not use.stride[column].is_zero()
+  }
+}
+
+// This goes depth first, so that few tallies are waiting to be used at any time.
+fn Splitter.add_all_uses(edit self, whole_test: Size) {
+  var unfinished: List<Size> = [whole_test]
+  while unfinished.last() is some(block) {
+    (use, copies) = @summaries[block].uses.pop() else {
+      _ = unfinished.pop()
+      continue
+    }
+
+    if @summaries[use.body].uses.is_empty() {
+      @add_use(block, use, copies)
+    } else {
+      unfinished.push(use.body)
+      @summaries[block].uses.push((use, copies))
+    }
+  }
+}
+
+// Adds a repeat's frames to its block's tallies, once those of its body are complete.
+fn Splitter.add_use(edit self, block: Size, use: Use, copies: Nat) {
+  edit body = @summaries[use.body]
+  body.users -= 1
+  tallies = if body.users == 0 { replace(edit body.tallies, Map()) } else { copy body.tallies }
+  shift = List.filled_by(
+    @columns.size,
+    column => use.first_pass.values[column].sub(body.start.values[column]),
+  )
+
+  for (moves, first) in take tallies.into_list() {
+    var played = first
+    played.shift(only(moves, shift), edit @lines)
+    played.repeat(use.passes, only(moves, use.stride), edit @lines)
+    played.multiply(copies)
+    still_moves =
+      List.filled_by(moves.size, column => moves[column] and use.first_pass.moves[column])
+    @summaries[block].tallies.get_or_insert(still_moves, Tally()).merge(played)
+  }
+}
+
+// Returns the amounts for the columns that move, and zero for the others.
+fn only(moves: [Bool], amounts: [Integer]) -> List<Integer> {
+  List.filled_by(moves.size, column => if moves[column] { amounts[column] } else { zero })
+}

@@ -1,0 +1,75 @@
+import ./model { Statement }
+import ./parser
+import ./tally { TooManyLines }
+import ./window
+
+fn worded(lines: [(Line, Nat)]) -> List<Text> {
+  lines.map(((line, frames)) => "{line.pattern} {line.values} {frames}").sorted()
+}
+
+// Also checks that the limit is met exactly: the lines are allowed, and one fewer isn't.
+fn expect_model(statements: [Statement], first: Int, trimmed: Int) {
+  frames = model.frames(model.holds(statements))
+  start = first % (frames.size + 1)
+  end = frames.size - trimmed % (frames.size - start + 1)
+  whole = parser.parse(model.source(statements))
+  plan = window.between(whole, Nat.from_u64(u64(start)), Nat.from_u64(u64(end)))
+  for knobs in model.splits {
+    settings = knobs.map(knob => Size(Int(knob)))
+    expected = model.split(frames[start..end], knobs)
+    expect worded(by_settings(plan, settings, expected.size))
+      == expected.map(((pattern, values), count) => "{pattern} {values} {count}").sorted()
+    if not expected.is_empty() {
+      expect by_settings(plan, settings, expected.size - 1) fails TooManyLines {}
+    }
+  }
+}
+
+test "a split matches the model" (statements: List<Statement>, first: u16, trimmed: u16) {
+  expect_model(statements, 0, 0)
+  expect_model(statements, first, trimmed)
+}
+
+test "so does that of every nesting, whole and in a window" {
+  for index, statements in model.nestings() {
+    expect_model(statements, 0, 0)
+    expect_model(statements, index % 11, index % 7)
+  }
+}
+
+fn lines_of(text: Str, settings: [Size]) -> List<Text> {
+  worded(by_settings(parser.parse(text), settings))
+}
+
+const many = "1000000000000000000000"
+
+test "an enormous ramp is fine if its values don't reach the table" {
+  top = "setting a 0; setting b 0; repeat {many} step a by 1"
+  expect lines_of("{top} \{ rest 1 }", [1]) == ["rest [0] {many}"]
+  expect lines_of("{top} \{ set a 4; rest 1 }", [0]) == ["rest [4] {many}"]
+  expect lines_of("{top} \{ repeat 2 step a from 4 by 1 \{ rest 1 } }", [0])
+    == ["rest [4] {many}", "rest [5] {many}"]
+  expect lines_of("{top} \{ repeat 0 \{ rest 1 } }", [0]).is_empty()
+  expect lines_of("{top} step b by 0 \{ rest 1 }", [1]) == ["rest [0] {many}"]
+  expect lines_of("setting a 0; sequence unused \{ repeat {many} step a by 1 \{ rest 1 } }", [0])
+    .is_empty()
+  expect by_settings(parser.parse("{top} \{ rest 1 }"), [0], 50) fails TooManyLines {}
+}
+
+test "two ramps that never show together give the sum of their lines, not the product" {
+  text = `setting a 0; setting b 0; repeat 500 step a by 1 { repeat 500 step b by 1 {`
+    + ` { set a -1; rest 1 } { set b -1; rest 1 } } }`
+  lines = by_settings(parser.parse(text), [0, 1])
+  expect lines.size == 1000 and lines.all(((_, frames)) => frames == Nat.from_u64(500))
+}
+
+test "2^60 ways to set settings to the values that they already have are one line" {
+  var text = `sequence s0 { rest 1 }`
+  for level in 0..60 {
+    text.add(" setting a{level} 7")
+    text.add(" sequence s{level + 1} \{ run s{level}; set a{level} 7; run s{level} }")
+  }
+
+  all = List.filled_by(60, setting => Size(setting))
+  expect lines_of("{text} run s60", all) == ["rest {List.filled(60, 7)} {2.pow(60)}"]
+}

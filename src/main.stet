@@ -9,6 +9,8 @@ import ./lookup
 import ./parser
 import ./plan { Plan }
 import ./report
+import ./split
+import ./tally
 import ./timing { Span }
 import ./tokens { Mistake }
 import ./totals
@@ -27,10 +29,14 @@ type Frames = List<Text> where it.size > 0
 data Scope {
   from: Text?,  // start at this frame or time, such as 600, 1.5h or 312:47:15
   to: Text?,    // stop just before this frame or time
+  by: Text?,    // split each pattern's time by the values of these settings
 }
 
 Command is cli.Cli
-Scope is cli.Cli { from as "--from START", to as "--to END" }
+
+Scope is cli.Cli {
+  from as "--from START", to as "--to END", by as "--by SETTING,SETTING"
+}
 
 type Failure = refused(Text) | bad_argument(Text) | read_failed(Text) | write_failed(Text)
 
@@ -104,11 +110,38 @@ fn cut_window(take plan: Plan, from: Span?, to: Span?) -> Plan {
   window.between(plan, start, end)
 }
 
+fn read_names(argument: Str) -> List<Text> {
+  var names = Set<Text>()
+  for name in argument.split(',') {
+    if name.is_empty() { fail Failure.bad_argument("--by has an empty name") }
+    if names.has(name) { fail Failure.bad_argument("--by names \"{name}\" twice") }
+
+    names.add(name)
+  }
+
+  names.keys()
+}
+
+fn find_settings(plan: Plan, names: [Text]) -> List<Size> {
+  var indexes = Map<Text, Size>()
+  for index, setting in plan.settings { indexes[setting.name] = index }
+
+  names.map(
+    name => indexes.get(name) else fail Failure.refused("the file has no setting \"{name}\"")
+  )
+}
+
 fn describe_patterns(file: cli.FileOrDash, scope: Scope) -> Text {
   from = scope.from.map(argument => read_position(argument))
   to = scope.to.map(argument => read_position(argument))
+  by = scope.by.map(argument => read_names(argument))
   plan = cut_window(read_plan(file), from, to)
-  report.patterns(plan, totals.frames_by_pattern(plan))
+  names = by else return report.patterns(plan, totals.frames_by_pattern(plan))
+  lines = split.by_settings(plan, find_settings(plan, names)) catch tally.TooManyLines(_) {
+    fail Failure.refused("too many lines: the split has more than {split.max_lines.with_commas()}")
+  }
+
+  report.split(plan, totals.frames_by_pattern(plan), names, lines)
 }
 
 fn run(command: Command) {

@@ -1,8 +1,9 @@
 // Words the answers that the command prints.
-import big { Nat }
+import big { Integer, Nat }
 import unicode
 import ./lookup { Pass, State }
 import ./plan { Plan }
+import ./tally { Line }
 import ./timing
 
 pub fn length(plan: Plan) -> Text { "{plan.length()} frames{time_note(plan, plan.length())}\n" }
@@ -33,20 +34,66 @@ fn pass_line(pass: Pass) -> Text {
 
 // Lists the patterns that are played, with the longest first.
 pub fn patterns(plan: Plan, totals: Map<Text, Nat>) -> Text {
+  var rows: List<List<Text>> = [heading(plan, [])]
+  for entry in longest_first(totals) { rows.push(row(plan, entry.key, [], entry.value)) }
+
+  aligned(rows)
+}
+
+// Lists the patterns in the same order, with a line for each combination of these settings' values.
+pub fn split(plan: Plan, totals: Map<Text, Nat>, names: [Text], lines: [(Line, Nat)]) -> Text {
+  var by_pattern = lines.group_by(((line, _)) => line.pattern)
+  var rows: List<List<Text>> = [heading(plan, names)]
+  for entry in longest_first(totals) {
+    edit own = by_pattern[entry.key]
+    own.sort_with((a, b) => is_lower(a.0.values, b.0.values))
+    for (line, frames) in own { rows.push(row(plan, line.pattern, line.values, frames)) }
+  }
+
+  aligned(rows)
+}
+
+fn longest_first(totals: Map<Text, Nat>) -> List<MapEntry<Text, Nat>> {
   var played = totals.entry_list().filter(entry => not entry.value.is_zero())
   played.sort_by(entry => entry.key[..])
   played.sort_with((a, b) => a.value.compare(b.value) > 0)
+  played
+}
 
-  whole = plan.length()
-  var rows: List<List<Text>> = [["pattern", "frames", "share"]]
-  if plan.rate is not none { rows[0].push("time") }
-  for entry in played {
-    var row: List<Text> = [entry.key, "{entry.value}", percentage(entry.value, whole)]
-    if plan.rate is some(rate) { row.push(timing.clock_time(entry.value, rate)) }
-    rows.push(row)
+// The first value that differs decides.
+fn is_lower(values: [Integer], others: [Integer]) -> Bool {
+  for index, value in values {
+    if value != others[index] { return value.compare(others[index]) < 0 }
   }
 
-  unicode.format_table(rows, [:left, :right, :right, :right])
+  false
+}
+
+fn heading(plan: Plan, names: [Text]) -> List<Text> {
+  var cells: List<Text> = ["pattern"]
+  cells.extend(names)
+  cells.append(["frames", "share"])
+  if plan.rate is not none { cells.push("time") }
+
+  cells
+}
+
+fn row(plan: Plan, pattern: Text, values: [Integer], frames: Nat) -> List<Text> {
+  var cells: List<Text> = [pattern]
+  for value in values { cells.push("{value}") }
+  cells.push("{frames}")
+  cells.push(percentage(frames, plan.length()))
+  if plan.rate is some(rate) { cells.push(timing.clock_time(frames, rate)) }
+
+  cells
+}
+
+fn aligned(rows: [List<Text>]) -> Text {
+  unicode.format_table(rows, List.filled_by(rows[0].size, column => if column == 0 {
+    unicode.Align.left
+  } else {
+    :right
+  }))
 }
 
 fn percentage(part: Nat, whole: Nat) -> Text {

@@ -1,6 +1,7 @@
 import ./lookup
 import ./model { Statement }
 import ./parser
+import ./split as splitting
 import ./totals
 
 table LineEnd | text: Str {
@@ -43,5 +44,28 @@ test "each line of the patterns matches the model" (statements: List<Statement>)
     share = frames.mul_div(10_000, whole, :half_even) else panic("it's at most 10,000")
     expect lines[index + 1].words().list().join(" ")
       == "{name} {frames} {share / 100}.{(share % 100).zero_pad(2)}%"
+  }
+}
+
+test "each line of a split matches the model, and is in order" (statements: List<Statement>) {
+  holds = model.holds(statements)
+  whole = holds.sum(hold => hold.frames)
+  plan = parser.parse(model.source(statements))
+  for knobs in model.splits {
+    expected = model.split(holds, knobs).map(((name, values), frames) => {
+      pattern_frames = holds.filter(hold => hold.pattern == name).sum(hold => hold.frames)
+      (-pattern_frames, name, values, frames)
+    })
+
+    found = splitting.by_settings(plan, knobs.map(knob => Size(Int(knob))))
+    names = knobs.map(knob => Text(knob.name))
+    lines = split(plan, totals.frames_by_pattern(plan), names, found).lines()
+    expect lines.size == expected.size + 1
+    for index, (_, name, values, frames) in expected.sorted() {
+      share = frames.mul_div(10_000, whole, :half_even) else panic("it's at most 10,000")
+      cells = values.map(value => "{value}").join(" ")
+      expect lines[index + 1].words().list().join(" ")
+        == "{name} {cells} {frames} {share / 100}.{(share % 100).zero_pad(2)}%"
+    }
   }
 }

@@ -60,7 +60,7 @@ fn Splitter.read_block(edit self, plan: Plan, block: Size) {
     match item {
       :show(pattern, frames) => {
         edit own = @summaries[block].tallies.get_or_insert(point.moves, Tally())
-        own.count(Line { pattern, values: point.values }, frames, edit @lines)
+        own.count(Line { pattern, values: copy point.values }, frames, edit @lines)
       }
       :change(change) => point.apply(change, @columns)
       :repeat(repeat) => if not plan.length_of(item).is_zero() {
@@ -89,10 +89,11 @@ fn Point.apply(edit self, change: Change, columns: Map<Size, Size>) {
 
 fn use_of(repeat: Repeat, outside: Point, columns: Map<Size, Size>) -> Use {
   var first_pass = outside, stride = List.filled(columns.size, zero)
+  skipped = repeat.skipped.to_integer()
   for step in repeat.steps {
     column = columns.get(step.setting) else continue
     if step.start is some(start) { first_pass.apply(:set(step.setting, start), columns) }
-    first_pass.apply(:add(step.setting, step.amount.mul(repeat.skipped.to_integer())), columns)
+    first_pass.apply(:add(step.setting, step.amount.mul(skipped)), columns)
     if repeat.count != Nat.from_u64(1) { stride[column] = step.amount }
   }
 

@@ -65,6 +65,7 @@ pub fn Tally.shift(edit self, amounts: [Integer], edit lines: Lines) {
 // swept once. The work goes by the lines that come out, however many passes lead to each.
 pub fn Tally.repeat(edit self, passes: Nat, stride: [Integer], edit lines: Lines) {
   axis = stride.find_where(amount => not amount.is_zero()) else return @multiply(passes)
+  length = passes.to_integer()
   var tracks = Map<Line, List<Edge>>()  // by the line at position 0
   for number, frames in replace(edit @frames, Map()) {
     line = lines.numbers.key_at(number)
@@ -72,10 +73,7 @@ pub fn Tally.repeat(edit self, passes: Nat, stride: [Integer], edit lines: Lines
       line.values[axis].div_rem_floor(stride[axis])?.quotient else panic("the axis has a step")
     edit edges = tracks.get_or_insert(raised(line, stride, position.neg()), [])
     edges.push(Edge { position, change: frames.to_integer() })
-    edges.push(Edge {
-      position: position.add(passes.to_integer()),
-      change: frames.to_integer().neg(),
-    })
+    edges.push(Edge { position: position.add(length), change: frames.to_integer().neg() })
   }
 
   for origin, edit edges in tracks {

@@ -11,10 +11,14 @@ import ./tally { Line, Lines, Tally }
 pub const max_lines = 100_000
 
 const zero = Integer.from_int(0)
+const one = Nat.from_u64(1)
 
-// The columns' values at some point in a block's tallied play, and which of them can be different
-// in another play. Knowing that one can't saves keeping tallies apart for it.
-data Point { values: List<Integer>, moves: List<Bool> }
+// The columns' values at some point in a block's tallied play. Each takes at least `others` other
+// values there in other plays, and that's zero only if it takes none.
+data Point { values: List<Integer>, others: List<Nat> }
+
+// A column that has the same value in every play needs no tallies of its own.
+fn Point.moves(self) -> List<Bool> { @others.map(count => not count.is_zero()) }
 
 // A repeat in a block. `first_pass` is a point in that block, and not in the body.
 data Use { body: Size, first_pass: Point, passes: Nat, stride: List<Integer> }
@@ -41,8 +45,8 @@ pub fn by_settings(plan: Plan, settings: [Size], limit: Size = max_lines) -> Lis
 
   whole_test = plan.blocks.size - 1
   values = settings.map(setting => plan.settings[setting].initial)
-  fixed = List.filled(settings.size, false)
-  splitter.summaries[whole_test] = Summary { start: Point { values, moves: fixed } }
+  start = Point { values, others: List.filled(settings.size, Nat.zero()) }
+  splitter.summaries[whole_test] = Summary { start }
 
   // Only later blocks repeat a block, so all of its starts are known by the time that it's reached.
   for block in reverse 0..plan.blocks.size {
@@ -50,7 +54,7 @@ pub fn by_settings(plan: Plan, settings: [Size], limit: Size = max_lines) -> Lis
   }
 
   splitter.add_all_uses(whole_test)
-  splitter.summaries[whole_test].tallies.get(fixed)?.entries(splitter.lines) else []
+  splitter.summaries[whole_test].tallies.get(start.moves())?.entries(splitter.lines) else []
 }
 
 // Tallies a block's own shows, and lists its repeats.
@@ -59,13 +63,16 @@ fn Splitter.read_block(edit self, plan: Plan, block: Size) {
   for item in plan.blocks[block].items {
     match item {
       :show(pattern, frames) => {
-        edit own = @summaries[block].tallies.get_or_insert(point.moves, Tally())
+        // Deeply nested ramps are refused here, since tallying up to the limit would take long.
+        for others in point.others { @lines.expect_room(others.add(one)) }
+
+        edit own = @summaries[block].tallies.get_or_insert(point.moves(), Tally())
         own.count(Line { pattern, values: copy point.values }, frames, edit @lines)
       }
       :change(change) => point.apply(change, @columns)
       :repeat(repeat) => if not plan.length_of(item).is_zero() {
         edit copies = uses.get_or_insert(use_of(repeat, point, @columns), Nat.zero())
-        copies = copies.add(Nat.from_u64(1))
+        copies = copies.add(one)
       }
     }
   }
@@ -79,7 +86,7 @@ fn Point.apply(edit self, change: Change, columns: Map<Size, Size>) {
   match change {
     :set(setting, value) => if columns.get(setting) is some(column) {
       @values[column] = value
-      @moves[column] = false
+      @others[column] = Nat.zero()
     }
     :add(setting, amount) => if columns.get(setting) is some(column) {
       @values[column] = @values[column].add(amount)
@@ -94,22 +101,26 @@ fn use_of(repeat: Repeat, outside: Point, columns: Map<Size, Size>) -> Use {
     column = columns.get(step.setting) else continue
     if step.start is some(start) { first_pass.apply(:set(step.setting, start), columns) }
     first_pass.apply(:add(step.setting, step.amount.mul(skipped)), columns)
-    if repeat.count != Nat.from_u64(1) { stride[column] = step.amount }
+    if repeat.count != one { stride[column] = step.amount }
   }
 
   Use { body: repeat.body, first_pass, passes: repeat.count, stride }
 }
 
-// The first use of a block gives the play that's tallied. Each marks the columns that it can start
-// at another value.
+// The first use of a block gives the play that's tallied. Each may start it at other values too.
 fn Splitter.note_starts(edit self, use: Use) {
   edit body = @summaries.get_or_insert(use.body, Summary { start: use.first_pass })
   body.users += 1
-  for column, edit moves in body.start.moves {
-    moves = moves
-      or use.first_pass.moves[column]
-      or use.first_pass.values[column] != body.start.values[column]
-      or not use.stride[column].is_zero()
+  later_passes = use.passes.checked_sub(one) else panic("a repeat that's played has a pass")
+  for column, edit others in body.start.others {
+    // However the passes overlap, each one reaches a value beyond all those before it.
+    var found = use.first_pass.others[column]
+    if not use.stride[column].is_zero() { found = found.add(later_passes) }
+    if found.is_zero() and use.first_pass.values[column] != body.start.values[column] {
+      found = one
+    }
+
+    if found.compare(others) > 0 { others = found }
   }
 }
 
@@ -146,8 +157,10 @@ fn Splitter.add_use(edit self, block: Size, use: Use, copies: Nat) {
     played.shift(only(moves, shift), edit @lines)
     played.repeat(use.passes, only(moves, use.stride), edit @lines)
     played.multiply(copies)
-    still_moves =
-      List.filled_by(moves.size, column => moves[column] and use.first_pass.moves[column])
+    still_moves = List.filled_by(
+      moves.size,
+      column => moves[column] and not use.first_pass.others[column].is_zero(),
+    )
     @summaries[block].tallies.get_or_insert(still_moves, Tally()).merge(played)
   }
 }

@@ -73,3 +73,8 @@ test "2^60 ways to set settings to the values that they already have are one lin
   all = List.filled_by(60, setting => Size(setting))
   expect lines_of("{text} run s60", all) == ["rest {List.filled(60, 7)} {2.pow(60)}"]
 }
+
+test "ramps that are nested 12,000 deep are refused without tallying each level" {
+  text = "setting a 0 {"repeat 10 step a by 1 \{".repeat(12_000)} rest 1 {"}".repeat(12_000)}"
+  expect by_settings(parser.parse(text), [0]) fails TooManyLines {}
+}

@@ -15,6 +15,11 @@ pub type Tally { frames: Map<Size, Nat> = Map() }
 
 pub fn Lines.new(limit: Size) -> Lines { Lines { limit } }
 
+// Fails for a split that's known to have at least this many lines, if that's too many.
+pub fn Lines.expect_room(self, count: Nat) {
+  if count.compare(Nat.from_u64(u64(@limit))) > 0 { fail TooManyLines {} }
+}
+
 fn Lines.number(edit self, line: Line) -> Size {
   number = @numbers.get_or_insert(line, @numbers.size)
   if number >= @limit { fail TooManyLines {} }

@@ -6,6 +6,7 @@ import system
 import ./expand
 import ./fold
 import ./lookup
+import ./meaning
 import ./parser
 import ./plan { Plan }
 import ./report
@@ -91,10 +92,14 @@ fn describe_frame(plan: Plan, argument: Str) -> Text {
   report.state(plan, frame, state)
 }
 
-fn cut_window(take plan: Plan, from: Span?, to: Span?) -> Plan {
+fn cut_window(take plan: Plan, start: Nat, end: Nat) -> Plan {
+  spec all = meaning.states(meaning.unrolled(old plan))
+  claim succeeds == (start.value() <= end.value() <= all.size)
+  claim if succeeds {
+    meaning.states(meaning.unrolled(result)) == all[start.value()..end.value()]
+  }
+
   length = plan.length()
-  start = if from is some(position) { frame_at(plan, position) } else { Nat.zero() }
-  end = if to is some(position) { frame_at(plan, position) } else { plan.length() }
   if start.compare(length) > 0 {
     fail Failure.refused("the window starts at frame {start}, but the test has {length} frames")
   }
@@ -135,7 +140,12 @@ fn describe_patterns(file: cli.FileOrDash, scope: Scope) -> Text {
   from = scope.from.map(argument => read_position(argument))
   to = scope.to.map(argument => read_position(argument))
   by = scope.by.map(argument => read_names(argument))
-  plan = cut_window(read_plan(file), from, to)
+
+  whole = read_plan(file)
+  start = if from is some(position) { frame_at(whole, position) } else { Nat.zero() }
+  end = if to is some(position) { frame_at(whole, position) } else { whole.length() }
+  plan = cut_window(whole, start, end)
+
   names = by else return report.patterns(plan, totals.frames_by_pattern(plan))
   lines = split.by_settings(plan, find_settings(plan, names)) catch tally.TooManyLines(_) {
     fail Failure.refused("too many lines: the split has more than {split.max_lines.with_commas()}")

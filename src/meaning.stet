@@ -16,6 +16,13 @@ pub spec fn unrolled(plan: Plan) -> [Frame] {
   play(plan, plan.blocks.size - 1, 0, first_values(plan), [])
 }
 
+// What the panel goes through in a frame, wherever in the file that comes from.
+pub spec data State { pattern: Text, values: List<Int> }
+
+pub spec fn states(frames: [Frame]) -> [State] {
+  frames.map(frame => State { pattern: frame.show.pattern, values: frame.show.values })
+}
+
 pub spec fn first_values(plan: Plan) -> [Int] {
   plan.settings.map(setting => setting.initial.value())
 }

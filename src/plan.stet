@@ -77,6 +77,10 @@ pub fn Plan.add_setting(edit self, take setting: Setting) -> Size {
 
 // Adds a block, which may repeat any earlier one, and returns its index.
 pub fn Plan.add_block(edit self, take items: List<Item>) -> Size {
+  claim @blocks.size == (old @blocks).size + 1 and @blocks[..result] == old @blocks
+  claim result == @blocks.size - 1 and @blocks[result].items == items
+  claim every item in items { refers_below(item, result) }
+
   var length = Nat.zero()
   for index, item in items {
     invariant length.value() == items[..index].sum(each_item => frames_in(@blocks, each_item))

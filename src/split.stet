@@ -5,8 +5,10 @@
 // has fixed it. So a block keeps a tally for each choice of columns that move, and a ramp in a
 // column that doesn't move only multiplies the frames.
 import big { Integer, Nat }
+import ./meaning { unrolled }
 import ./plan { Change, Plan, Repeat }
 import ./tally { Line, Lines, Tally }
+import ./totals { total_of }
 
 pub const max_lines = 100_000
 
@@ -40,6 +42,44 @@ type Splitter {
 // Returns each line that's played, with its frames, in no particular order. Fails if there are more
 // than `limit`. No setting may be given twice.
 pub fn by_settings(plan: Plan, settings: [Size], limit: Size = max_lines) -> List<(Line, Nat)> {
+  claim if succeeds {
+    every pattern: Text {
+      frames_of(result, pattern) == unrolled(plan).count(frame => frame.show.pattern == pattern)
+    }
+  }
+
+  lines = find_lines(plan, settings, limit)
+  if not adds_up(lines, totals.frames_by_pattern(plan)) {
+    panic("a split loses no frame, and counts none twice")
+  }
+
+  lines
+}
+
+pub spec fn frames_of(lines: [(Line, Nat)], pattern: Text) -> Int {
+  lines.sum(((line, frames)) => if line.pattern == pattern { frames.value() } else { 0 })
+}
+
+// Whether the lines of each pattern add up to its total.
+fn adds_up(lines: [(Line, Nat)], by_pattern: Map<Text, Nat>) -> Bool {
+  claim if result {
+    every pattern: Text { frames_of(lines, pattern) == total_of(by_pattern, pattern) }
+  }
+
+  var left = copy by_pattern
+  for index, (line, frames) in lines {
+    invariant every pattern: Text {
+      frames_of(lines[..index], pattern) + total_of(left, pattern) == total_of(by_pattern, pattern)
+    }
+
+    edit total = left.get(line.pattern) else return false
+    total = total.checked_sub(frames) else return false
+  }
+
+  left.all((_, total) => total.is_zero())
+}
+
+fn find_lines(plan: Plan, settings: [Size], limit: Size) -> List<(Line, Nat)> {
   var splitter = Splitter { columns: Map(), lines: Lines(limit) }
   for column, setting in settings { splitter.columns[setting] = column }
 

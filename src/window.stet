@@ -129,8 +129,6 @@ fn skip_items(plan: Plan, block: Size, edit offset: Nat) -> Size {
   claim length_of(plan, items[..result]) + offset.value() == (old offset).value()
 
   for index, item in plan.blocks[block].items {
-    invariant length_of(plan, items[..index]) + offset.value() == (old offset).value()
-
     offset = offset.checked_sub(plan.length_of(item)) else return index
   }
 

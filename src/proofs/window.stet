@@ -229,8 +229,6 @@ proof fn same_passes(
   claim of_passes(blocks, body, steps, first, count, values)
     == of_passes(earlier, body, steps, first, count, values)
 
-  prove blocks[..body] == earlier[..body] and blocks[body] == earlier[body]
-
   if count > 0 {
     same_passes(blocks, earlier, body, steps, first, count - 1, values)
   }
@@ -268,7 +266,6 @@ proof fn joined_items(blocks: [Block], items: [Item], more: [Item], values: [Int
     == of_items(blocks, items, values) + of_items(blocks, more, after_own_changes(values, items))
 
   if items.first() is some(first) {
-    prove (items + more)[1..] == items[1..] + more
     joined_items(
       blocks,
       items[1..],
@@ -306,8 +303,6 @@ proof fn only_changes(blocks: [Block], items: [Item], values: [Int]) {
   claim after_own_changes(values, changes) == after_own_changes(values, items)
 
   if items.first() is some(first) {
-    spec later = items[1..].filter(item => item is :change(_))
-    prove changes == if first is :change(_) { [first] + later } else { later }
     only_changes(
       blocks,
       items[1..],
@@ -373,15 +368,6 @@ proof fn cut_show(
   claim done < of_item(blocks, item, values).size
   claim of_items(blocks, middle, values) == side_of(of_item(blocks, item, values), done, side)
   claim after_own_changes(values, middle) == values
-
-  prove of_items(blocks, middle, values)
-      == if middle is [only] { of_item(blocks, only, values) } else { [] } by {
-    unfold of_items(blocks, middle, values) 2
-  }
-
-  prove after_own_changes(values, middle) == values by {
-    unfold after_own_changes(values, middle) 2
-  }
 }
 
 // `offset` is where the pass is cut.
@@ -429,20 +415,10 @@ proof fn cut_repeat(
   }
 
   prove of_passes(blocks, blocks.size - 1, repeat.steps, first + done, 1, values)
-      == side_of(pass, offset, side) by {
-    unfold of_passes(blocks, blocks.size - 1, repeat.steps, first + done, 1, values) 2
-  }
+    == side_of(pass, offset, side)
 
   prove of_items(blocks, middle, values)
-      == of_item(blocks, middle[0], values) + of_item(blocks, middle[1], values) by {
-    unfold of_items(blocks, middle, values) 3
-  }
-
-  prove after_own_changes(values, middle) == values by {
-    unfold after_own_changes(values, middle) 3
-  }
-
-  cut_between(earlier, pass, later, offset, side)
+    == of_item(blocks, middle[0], values) + of_item(blocks, middle[1], values)
 }
 
 proof fn cut_between(earlier: [State], middle: [State], later: [State], offset: Int, side: Side) {
@@ -490,17 +466,12 @@ proof fn cut_items(
 
   spec later = of_items(blocks, items[index + 1..], there)
   prove all == earlier + item + later by {
-    prove items == items[..index] + items[index..]
-    prove items[index..][1..] == items[index + 1..]
     joined_items(blocks, items[..index], items[index..], values)
   }
 
   cut_between(earlier, item, later, offset, side)
-  if side is :head {
-    joined_items(blocks, items[..index], middle, values)
-  } else {
+  if side is :tail {
     spec changes = items[..index].filter(each_item => each_item is :change(_))
-    prove around(items, index, middle, side) == changes + (middle + items[index + 1..])
     only_changes(blocks, items[..index], values)
     joined_items(blocks, changes, middle + items[index + 1..], values)
     joined_items(blocks, middle, items[index + 1..], there)
@@ -537,7 +508,6 @@ proof fn cut_one_more(
   prove frames_before(plan, path[at..]) == frames_passed(plan, place) + below
   if items[place.index] is :repeat(repeat) {
     prove at + 1 < path.size and enters(plan, place, path[at + 1].block)
-    prove path[..at + 1][..at] == path[..at]
     prove values_inside(plan, path[..at + 1]) == meaning.in_pass(there, repeat, place.done.value())
     cut_repeat(plan, blocks, repeat, place.done.value(), below, side, middle, there)
   } else {

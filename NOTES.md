@@ -1,5 +1,10 @@
 # Notes
 
+## Open questions
+- **Will a split ever name 20 or more settings?** Rule 5 is taken to let the wait grow with the
+  table's columns as well as its lines. In a file that's built for it, each such column doubles the
+  wait, even for a short table. README.md gives the figures.
+
 ## Rules that must always hold
 1. The length of a test is exact to the frame, however long the test is.
 2. The state reported for a frame is the one that I'd reach by playing the test from its start.

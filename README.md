@@ -9,14 +9,15 @@ Build it with `stet build -o tmp/panelseq`, and put that file on your PATH.
 | Command | What it prints |
 |-|-|
 | `panelseq length FILE` | The total length |
-| `panelseq at FILE FRAME...` | The state at each frame, counted from 0, or at each time, such as `1.5h` |
-| `panelseq patterns FILE` | The time spent on each pattern |
+| `panelseq at FILE FRAME...` | The state at each frame, counted from 0, or at each time, such as `1.5h` or `1:30:00` |
+| `panelseq patterns FILE` | The time spent on each pattern. `--from` and `--to` choose a window, and `--by` splits it by settings |
 | `panelseq expand FILE` | The whole test, as a flat recording |
 | `panelseq fold FILE` | A flat recording, as nested repeats |
 
-A FILE of `-` is standard input. The exit code is 1 for a mistake in the file or a frame that it
-doesn't have, 2 for a bad command line or a file that can't be read, and 3 if output was lost.
-If its reader stops early, as `head` does, it ends quietly with 141.
+A FILE of `-` is standard input. The exit code is 1 for a mistake in the file, a frame, window or
+setting that it doesn't have, or a split with too many lines. It's 2 for a bad command line or a
+file that can't be read, and 3 if output was lost. If its reader stops early, as `head` does, it
+ends quietly with 141.
 
 ## Sequence files
 This is examples/aging.seq.
@@ -82,6 +83,74 @@ The last three go outside any block, and above their first use. Settings are who
 be negative. Numbers can be of any size, and blocks can nest to any depth. `#` starts a comment, and
 semicolons are optional. Put a name in quotes if it has a space or one of `#;{}`.
 
+## What a panel went through
+Say that a panel fails at 312:47:15 of that test. `at` says what it was showing.
+
+```console
+$ panelseq at examples/aging.seq 312:47:15
+frame 67562100 (312:47:15.000)
+  pattern: green (frames 67561800 to 67562399)
+  brightness: 100
+  temperature: 55
+  in line 12: pass 3 of 4
+  in line 13: pass 1256 of 2500
+  in line 14: pass 5 of 5
+  in line 15: run colors
+```
+
+End the window there to get its hours on each pattern, at each temperature.
+
+```console
+$ panelseq patterns examples/aging.seq --to 312:47:15 --by temperature
+pattern  temperature   frames   share          time
+red               25  7500000  11.10%  34:43:20.000
+red               40  7500000  11.10%  34:43:20.000
+red               55  3768000   5.58%  17:26:40.000
+green             25  7500000  11.10%  34:43:20.000
+green             40  7500000  11.10%  34:43:20.000
+green             55  3767700   5.58%  17:26:35.000
+blue              25  7500000  11.10%  34:43:20.000
+blue              40  7500000  11.10%  34:43:20.000
+blue              55  3767400   5.58%  17:26:30.000
+rest              25  2250000   3.33%  10:25:00.000
+rest              40  2250000   3.33%  10:25:00.000
+rest              55  1129500   1.67%   5:13:45.000
+white             25  2250000   3.33%  10:25:00.000
+white             40  2250000   3.33%  10:25:00.000
+white             55  1129500   1.67%   5:13:45.000
+```
+
+So it had shown green for nearly 17.5 hours at 55 degrees, and never reached 70. To see its last
+minute by brightness too, start the window later and name both settings.
+
+```console
+$ panelseq patterns examples/aging.seq --from 312:46:15 --to 312:47:15 --by brightness,temperature
+pattern  brightness  temperature  frames   share         time
+blue             60           55     600  16.67%  0:00:10.000
+blue             80           55     600  16.67%  0:00:10.000
+green            60           55     300   8.33%  0:00:05.000
+green            80           55     600  16.67%  0:00:10.000
+green           100           55     300   8.33%  0:00:05.000
+red              80           55     600  16.67%  0:00:10.000
+red             100           55     600  16.67%  0:00:10.000
+```
+
+The options go in any combination and order, before or after FILE.
+
+| Option | Meaning |
+|-|-|
+| `--from START` | The window's first frame. The default is 0 |
+| `--to END` | The first frame after the window, so windows that meet add up. The default is the test's length |
+| `--by SETTING,SETTING` | A column for each setting, and a line for each combination of pattern and values that's played |
+
+START and END are frames or times, as for `at`. A time stands for the whole frames that have passed
+by then, and needs a rate. A clock time has hours, two digits each for minutes and seconds, and
+optional decimals, as in `0:00:02.75`. Sequence files don't take that form.
+
+Frames, shares, times and order go by the window alone. A pattern's lines stay together, with the
+lowest values first, and the first named setting decides first. A split of more than 100,000 lines
+is refused, so narrow the window or split by another setting.
+
 ## Recordings
 A recording is CSV, with a row for each stretch of frames and a column for each setting.
 
@@ -123,6 +192,12 @@ the shortest possible.
   multiplies the length. `repeat 10` takes 150 MB when it's nested 25,000 deep, and 2 GB at 100,000.
 - `expand` keeps a copy of the settings for each block that it's inside.
 - `at` goes through the statements above each frame, which takes about 25 ms for a million of them.
+- A window copies the blocks that hold its edges. In the deepest files, that nearly triples memory.
+- A split of 100,000 lines takes about 0.1 s. A block's lines are gone through again for each repeat
+  or `run` that uses them differently, so 1,000 separate ramps over 100,000 values take 20 s.
+- A split's work can double with each setting in `--by`, if a sequence starts with several values of
+  it, and sets it in some of its plays but not in others. A file that's built to do that takes under
+  a second with 16 such settings, and 20 s with 20.
 
 ## What's proved and what's tested
 **Proved,** whenever an answer is given. These start from the parsed file, and compare the answer
@@ -132,6 +207,9 @@ with the fully unrolled test, which src/meaning.stet defines.
   that it's inside, with the line that the parser noted. It says that there's no such frame only if
   the test has ended.
 - Each pattern's total is the number of frames that show it.
+- A window has exactly the patterns and settings of the frames from START up to END, so its totals
+  count just those frames, and windows that meet add up. Once START and END are frames, the window
+  is refused only if they're out of order or beyond the length.
 - `expand` prints the header and a row for each `show` that's played, and nothing else. Holding each
   row for its frames gives the patterns and settings of the unrolled test.
 - In the unrolled test, a setting has its outer value again after each block, even if a `from` or a
@@ -152,10 +230,15 @@ the recording. The check itself is proved: if it passes, `expand` prints the rec
 that output, with LF line ends and no byte-order mark. If it didn't pass, `fold` would crash and
 print no sequence.
 
+A split is printed only if each pattern's lines add up to that pattern's proved total, and would
+crash otherwise. That check is proved too. Which line a frame goes under is only tested.
+
 **Only tested:**
 - Parsing a sequence file: splitting it into lines, comments and words, which statements and blocks
-  those make, their line numbers, and reading times and rates. Generated sequences are compared with
-  a plain model that unrolls everything, and times with plain arithmetic.
+  those make, their line numbers, and reading times, clock times and rates. Generated sequences are
+  compared with a plain model that unrolls everything, and times with plain arithmetic.
+- A split's values, the frames of each line, and that it's refused exactly when it has too many
+  lines. Splits of generated sequences and windows are compared with the model.
 - That a mistake is refused, and with the right line. Bad lines are put into generated files.
 - The wording of `length`, `at` and `patterns`, including the range of frames, clock times,
   percentages and order. It's compared with the model, or with plain arithmetic.
@@ -164,4 +247,4 @@ print no sequence.
 - That `fold` finds the loops, and always passes its check.
 - That `fold` stays quick on regular and noisy logs, on cycles that slip partway, and on wide logs.
 - That nothing is unrolled, in one file with 200,000 levels of nesting and another with 10^10000
-  frames.
+  frames. Windows and splits are tried at those sizes too, and with trillions of overlapping passes.

@@ -27,8 +27,8 @@
 - A `show` lasts at least one frame, and its time has to be a whole number of frames. `repeat 0` and
   empty blocks are allowed, and play nothing.
 - A time given to `at`, `--from` or `--to` stands for the whole frames that have passed by then, so
-  it's the frame that's showing. It has one unit or is a clock time, so an hour and a half is `1.5h`,
-  `90m` or `1:30:00`. A clock time has no underscores, and sequence files don't take it.
+  it's the frame that's showing. It has one unit or is a clock time, so an hour and a half is
+  `1.5h`, `90m` or `1:30:00`. A clock time has no underscores, and sequence files don't take it.
 - A refusal prints nothing on standard output, so if any of its frames is refused, `at` prints none.
 - Times are printed as hours:minutes:seconds, cut off at the millisecond. Shares are rounded, so
   they may not add up to 100%.
@@ -48,7 +48,7 @@
 - Names are case-sensitive, and can't hold a comma, a quote, a control character, a line break or a
   mark that changes the direction of text.
 - Names match by their bytes. So `red` with a no-break or zero-width space after it is another name.
-- A setting may be called `pattern` or `frames`. `expand` and `--by` then give two columns that name.
+- A setting may be called `pattern` or `frames`. `expand` and `--by` then have two such columns.
 - A sequence can't run itself, since it has to be finished above the line that runs it.
 - Recordings are CSV, with a row for each stretch of one pattern. `fold` refuses one that couldn't
   come back exactly.

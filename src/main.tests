@@ -279,6 +279,16 @@ test "a setting that isn't defined exits with 1, and an empty or repeated name w
   })
 }
 
+test "an option that's given twice exits with 2, so that neither is ignored" with scenarios {
+  with_tool(() => {
+    for options in ["--from 1 --from 2", "--to 1 --to 2", "--by brightness --by temperature"] {
+      answer = run_command("patterns aging.seq {options}")
+      expect answer.exit_code == 2 and answer.stdout == ""
+      expect answer.stderr.contains("{options.cut(' ').0} was given twice")
+    }
+  })
+}
+
 test "a split may be empty, and its settings may be called pattern or frames" with scenarios {
   with_tool(() => {
     input = "setting frames 3; setting pattern 4; rest 2"

@@ -1,9 +1,9 @@
 # Notes
 
 ## Open questions
-- **Will a split ever name 20 or more settings?** Rule 5 is taken to let the wait grow with the
-  table's columns as well as its lines. In a file that's built for it, each such column doubles the
-  wait, even for a short table. README.md gives the figures.
+- **Is a frame count right for a length that's no whole number of milliseconds?** At rate 60, one
+  frame is 16.66… ms, which no unit gives as a whole number. Rounding would break rule 6, so
+  `fold --rate` leaves just that length in frames, as in `show red 1` beside `rest 2h`.
 
 ## Rules that must always hold
 1. The length of a test is exact to the frame, however long the test is.
@@ -38,8 +38,8 @@
   time that's less than a frame past the end of the test means the end.
 - A split of more than 100,000 lines is refused. Only the lines that would be printed count, and
   there's no limit without `--by`.
-- `patterns` reports a malformed option before it reads the file. An option can't be given twice,
-  and spaces around a name in `--by` are part of the name.
+- `patterns` and `fold` report a malformed option before they read the file. An option can't be
+  given twice, and spaces around a name in `--by` are part of the name.
 - A line of a sequence file ends with LF, CR LF or CR. A comment is refused if it goes on after any
   other kind of line break, such as a form feed or U+2028, since that could hide a statement.
 - A statement may go on over several lines, or past a semicolon. One that's unfinished is refused on
@@ -53,6 +53,11 @@
 - Recordings are CSV, with a row for each stretch of one pattern. `fold` refuses one that couldn't
   come back exactly.
 - `expand` writes a row for each `show`, and never merges rows. A recording has no rate or names of
-  sequences, so a fold has neither.
+  sequences, so a fold names no sequences, and has a rate only if `--rate` gives one.
+- `fold --rate` changes only the lengths and the lines above the statements. Each length is a whole
+  number of the largest of `h`, `m`, `s` and `ms` that gives one, and never of days.
+- `--rate` takes the number alone, with no quotes, spaces or comment around it.
 - One repeat steps a setting by one amount. Rows that step it by different amounts stay unfolded.
 - The memory figures in README.md are acceptable.
+- I split by a handful of settings at most, so the waits that README.md gives for splits are
+  acceptable.

@@ -2,20 +2,21 @@
 import big { Integer }
 import ./expand
 import ./loops
-import ./outline { Statement, Step }
+import ./outline { Statement, Step, WrittenRate }
 import ./parser
 import ./recording { Recording, as_csv, as_show }
 import ./sheet { Cell, Loop, Sheet }
 
-// Takes the text of a recording, and returns that of a sequence file.
-pub fn fold(csv: Str) -> Text {
+// Takes the text of a recording, and returns that of a sequence file. With a rate, its lengths are
+// written as times.
+pub fn fold(csv: Str, rate: WrittenRate? = none) -> Text {
   claim if succeeds {
     parser.parse(result) returns plan
       and expand.expansion(plan) == recording.with_plain_line_ends(csv)
   }
 
   recorded = recording.parse(csv)
-  text = propose(recorded)
+  text = propose(recorded, rate)
   if not expands_to(text, recorded) { panic("the folded sequence doesn't match the recording") }
 
   text
@@ -41,14 +42,14 @@ fn expands_to(text: Str, recording: Recording) -> Bool {
   player.next() is none
 }
 
-fn propose(recording: Recording) -> Text {
+fn propose(recording: Recording, rate: WrittenRate?) -> Text {
   // With no rows, any values will do.
   initial_values =
     recording.rows.first()?.values else List.filled(recording.settings.size, Integer.from_int(0))
   cells = initial_values.map(value => Cell { value, is_relative: false })
   var sheet = Sheet(recording)
   statements = fold_block(edit sheet, 0, recording.rows.size, cells)
-  outline.write(recording.settings, initial_values, statements)
+  outline.write(recording.settings, initial_values, statements, rate)
 }
 
 // A block that's being written.

@@ -7,6 +7,7 @@ import ./expand
 import ./fold
 import ./lookup
 import ./meaning
+import ./outline { WrittenRate }
 import ./parser
 import ./plan { Plan }
 import ./report
@@ -23,7 +24,7 @@ type Command =
   | at(file: cli.FileOrDash, frames: Frames)  // print the state at each frame or time
   | patterns(file: cli.FileOrDash, Scope)     // print the time spent on each pattern
   | expand(file: cli.FileOrDash)              // unroll a sequence into a CSV recording
-  | fold(file: cli.FileOrDash)                // turn a CSV recording into nested repeats
+  | fold(file: cli.FileOrDash, Notation)      // turn a CSV recording into nested repeats
 
 type Frames = List<Text> where it.size > 0
 
@@ -33,11 +34,17 @@ data Scope {
   by: Text?,    // split each pattern's time by the values of these settings
 }
 
+data Notation {
+  rate: Text?,  // write lengths as times, at a rate such as 60, 59.94 or 60000/1001
+}
+
 Command is cli.Cli
 
 Scope is cli.Cli {
   from as "--from START", to as "--to END", by as "--by SETTING,SETTING"
 }
+
+Notation is cli.Cli { rate as "--rate R" }
 
 type Failure = refused(Text) | bad_argument(Text) | read_failed(Text) | write_failed(Text)
 
@@ -154,6 +161,12 @@ fn describe_patterns(file: cli.FileOrDash, scope: Scope) -> Text {
   report.split(plan, totals.frames_by_pattern(plan), names, lines)
 }
 
+fn read_rate(argument: Str) -> WrittenRate {
+  value = timing.parse_rate(argument)
+    else fail Failure.bad_argument("\"{argument}\" isn't a rate such as 60, 59.94 or 60000/1001")
+  WrittenRate { value, text: argument }
+}
+
 fn run(command: Command) {
   match command {
     :length(file) => print(report.length(read_plan(file)))
@@ -163,7 +176,10 @@ fn run(command: Command) {
     }
     :patterns(file, scope) => print(describe_patterns(file, scope))
     :expand(file) => print_expansion(read_plan(file))
-    :fold(file) => print(read_file(file, fold.fold))
+    :fold(file, notation) => {
+      rate = notation.rate.map(argument => read_rate(argument))
+      print(read_file(file, csv => fold.fold(csv, rate)))
+    }
   }
 }
 

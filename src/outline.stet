@@ -1,5 +1,6 @@
 // The statements that folding produces, and how they're laid out as a sequence file.
 import big { Integer, Nat }
+import ./timing { Rate }
 import ./tokens { spelled }
 
 pub type Statement =
@@ -11,42 +12,62 @@ pub type Statement =
 
 pub data Step { setting: Text, start: Integer?, amount: Integer }
 
-pub fn write(settings: [Text], initial_values: [Integer], statements: [Statement]) -> Text {
+// A rate, and how the user typed it.
+pub data WrittenRate { value: Rate, text: Text }
+
+pub fn write(
+  settings: [Text],
+  initial_values: [Integer],
+  statements: [Statement],
+  rate: WrittenRate? = none,
+) -> Text {
   var text = ""
+  if rate is some(written) { text.add("rate {written.text}\n") }
+
   for index, name in settings {
     text.add("setting {spelled(name)} {initial_values[index]}\n")
   }
 
-  if not settings.is_empty() and not statements.is_empty() { text.add("\n") }
+  if not text.is_empty() and not statements.is_empty() { text.add("\n") }
 
-  write_lines(edit text, statements, "")
+  write_lines(edit text, statements, "", rate?.value)
   text
 }
 
-fn write_lines(edit text: Text, statements: [Statement], indent: Str) {
+fn write_lines(edit text: Text, statements: [Statement], indent: Str, rate: Rate?) {
   for statement in statements {
     if statement is :repeat(count, steps, body) and body is not [:show(_, _)] {
       text.add("{indent}{heading(count, steps)} \{\n")
-      write_lines(edit text, body, "{indent}  ")
+      write_lines(edit text, body, "{indent}  ", rate)
       text.add("{indent}}\n")
     } else {
-      text.add("{indent}{one_line(statement)}\n")
+      text.add("{indent}{one_line(statement, rate)}\n")
     }
   }
 }
 
-fn one_line(statement: Statement) -> Text {
+fn one_line(statement: Statement, rate: Rate?) -> Text {
   match statement {
-    :show("rest", frames) => "rest {frames}"
-    :show(pattern, frames) => "show {spelled(pattern)} {frames}"
+    :show("rest", frames) => "rest {length(frames, rate)}"
+    :show(pattern, frames) => "show {spelled(pattern)} {length(frames, rate)}"
     :set(setting, value) => "set {spelled(setting)} {value}"
     :add(setting, amount) => "add {spelled(setting)} {amount}"
-    :block(body) => in_braces(body)
-    :repeat(count, steps, body) => "{heading(count, steps)} {in_braces(body)}"
+    :block(body) => in_braces(body, rate)
+    :repeat(count, steps, body) => "{heading(count, steps)} {in_braces(body, rate)}"
   }
 }
 
-fn in_braces(body: [Statement]) -> Text { "\{ {body.map(one_line).join("; ")} }" }
+fn in_braces(body: [Statement], rate: Rate?) -> Text {
+  "\{ {body.map(statement => one_line(statement, rate)).join("; ")} }"
+}
+
+fn length(frames: Nat, rate: Rate?) -> Text {
+  if rate is some(known_rate) {
+    timing.spelled_length(frames, known_rate)
+  } else {
+    frames.decimal()
+  }
+}
 
 fn heading(count: Int, steps: [Step]) -> Text {
   var text = "repeat {count}"

@@ -1,5 +1,6 @@
 import ./model { Hold }
 import ./recording
+import ./timing
 import ./tokens
 
 fn expanded(source: Str) -> Text {
@@ -124,6 +125,43 @@ test "so does every mix of rows that do and don't follow two nested steps" {
 
     expect_round_trip(model.csv(holds))
   }
+}
+
+fn written(text: Str) -> WrittenRate {
+  WrittenRate { value: timing.parse_rate(text) else panic("a bad rate in a test"), text }
+}
+
+test "a rate puts times in every kind of block, and leaves other numbers alone" {
+  lines = [
+    `rate 60`,
+    `setting 60 60`,
+    "",
+    `repeat 60 step 60 from 60 by 60 {`,
+    `  repeat 60 { show 60 1s }`,
+    `  { set 60 0; rest 1m }`,
+    `  show 1s 61`,
+    `  add 60 6000`,
+    `  show rate 1h`,
+    `}`,
+  ]
+  source = lines.join("\n") + "\n"
+  expect fold(expanded(source), written("60")) == source
+}
+
+// The holds get lengths that no other number in the fold has, so that `replace` finds just those.
+fn expect_only_lengths_change(holds: [Hold]) {
+  lengths = [90_001, 90_030, 432_000]
+  csv = model.csv(holds.map(hold => Hold { ..hold, frames: lengths[hold.frames - 1] }))
+  expect fold(csv, written("60"))
+    == "rate 60\n" + fold(csv).replace("90030", "1500500ms").replace("432000", "2h")
+}
+
+test "a rate changes only a fold's lengths" (statements: List<model.Statement>) {
+  expect_only_lengths_change(model.holds(statements))
+}
+
+test "that's so however blocks nest" {
+  for statements in model.nestings() { expect_only_lengths_change(model.holds(statements)) }
 }
 
 test "the final check rejects a sequence that differs in any way" {

@@ -30,6 +30,12 @@ END
 round_trip 'x = (x * 48271 + 1) % 2147483647; print (int(x / 8) % 2 ? "red" : "rest") ",1," x % 2 ",0"'
 round_trip 'print "red,1," int(i * 0.6180339887) ",0"'
 
+# Every length up to a million frames comes back from a fold with a rate. At 60, a third are times.
+round_trip 'print "red," i + 1 ",0,0"'
+"$PROGRAM" fold log.csv --rate 60 > timed.seq
+"$PROGRAM" expand timed.seq | cmp - log.csv
+[ "$(grep -c '[hms]$' timed.seq)" = 333333 ]
+
 # A wide log whose columns all rise becomes one repeat with a great many steps.
 awk 'BEGIN {
   for (row = 0; row < 4; row++) {

@@ -12,7 +12,7 @@ Build it with `stet build -o tmp/panelseq`, and put that file on your PATH.
 | `panelseq at FILE FRAME...` | The state at each frame, counted from 0, or at each time, such as `1.5h` or `1:30:00` |
 | `panelseq patterns FILE` | The time spent on each pattern. `--from` and `--to` choose a window, and `--by` splits it by settings |
 | `panelseq expand FILE` | The whole test, as a flat recording |
-| `panelseq fold FILE` | A flat recording, as nested repeats |
+| `panelseq fold FILE` | A flat recording, as nested repeats. `--rate` writes its lengths as times |
 
 A FILE of `-` is standard input. The exit code is 1 for a mistake in the file, a frame, window or
 setting that it doesn't have, or a split with too many lines. It's 2 for a bad command line or a
@@ -185,6 +185,27 @@ byte-order mark. So `fold` refuses what couldn't come back, such as a blank line
 `007`. It finds a repeat from two passes, and a step from three. The result is short, but not always
 the shortest possible.
 
+To read times instead of frame counts, give the recording's rate with `--rate R`, before or after
+FILE. R is written as in a `rate` statement, and goes on the first line, so `at` takes times too.
+
+```console
+$ panelseq fold examples/log.csv --rate 60
+rate 60
+setting brightness 100
+
+show white 5s
+repeat 3 step brightness from 20 by 20 {
+  show red 1s
+  show green 1s
+  set brightness 0
+  rest 500ms
+}
+```
+
+Each length is in the largest of `h`, `m`, `s` and `ms` that gives a whole number. At rate 60, 90
+frames are `1500ms`, and two days are `48h`. Nothing is rounded, so if no unit gives a whole number,
+that length stays in frames. One frame at rate 60 is 16.66… ms, and is still written `show red 1`.
+
 ## Time and memory
 - `fold` takes a few seconds for a million rows. With one or two settings, it needs about 300 MB if
   they fold well, and up to 1 GB if they don't. With eight that change in every row, it's 2.7 GB.
@@ -225,10 +246,14 @@ These are proved of the code that reads the input.
 - Given a time and a rate as fractions, the count of whole frames is right, and so is whether any
   time is left over.
 
-**Checked on every run:** `fold` parses and plays its own output, and prints it only if that gives
-the recording. The check itself is proved: if it passes, `expand` prints the recording's text for
-that output, with LF line ends and no byte-order mark. If it didn't pass, `fold` would crash and
-print no sequence.
+For `fold --rate`, this is proved of a count of frames and a rate as a fraction.
+- The time that's worked out is exactly as long as the frames, and is in the largest of `h`, `m`,
+  `s` and `ms` that gives a whole number. There's no such time only if none of them does.
+
+**Checked on every run:** `fold` parses and plays its own output, with or without `--rate`, and
+prints it only if that gives the recording. The check itself is proved: if it passes, `expand`
+prints the recording's text for that output, with LF line ends and no byte-order mark. If it didn't
+pass, `fold` would crash and print no sequence.
 
 A split is printed only if each pattern's lines add up to that pattern's proved total, and would
 crash otherwise. That check is proved too. Which line a frame goes under is only tested.
@@ -245,6 +270,8 @@ crash otherwise. That check is proved too. Which line a frame goes under is only
 - Reading the file and the command line, and handing each command's answer to the code that prints.
 - That a good file gets an answer, with no crash, and that `expand` comes to an end.
 - That `fold` finds the loops, and always passes its check.
+- That `fold --rate` prints the rate as it was typed and each time that was worked out, and changes
+  nothing else. Folds of generated recordings are compared with and without it.
 - That `fold` stays quick on regular and noisy logs, on cycles that slip partway, and on wide logs.
 - That nothing is unrolled, in one file with 200,000 levels of nesting and another with 10^10000
   frames. Windows and splits are tried at those sizes too, and with trillions of overlapping passes.

@@ -221,34 +221,33 @@ that length stays in frames. One frame at rate 60 is 16.66… ms, and is still w
   a second with 16 such settings, and 20 s with 20.
 
 ## What's proved and what's tested
-**Proved,** whenever an answer is given. These start from the parsed file, and compare the answer
-with the fully unrolled test, which src/meaning.stet defines.
+**Proved.** These compare an answer with the fully unrolled test, which src/meaning.stet defines.
+They start once the file has been parsed, and hold whenever an answer is given. Parsing the file and
+wording the answer are only tested, as listed further down.
 - The length is the number of frames in the unrolled test.
-- A lookup gives that frame's pattern and settings, its place in its `show`, and each pass and `run`
-  that it's inside, with the line that the parser noted. It says that there's no such frame only if
-  the test has ended.
+- `at` finds a frame's pattern and settings, its place in its `show`, and each pass and `run` that
+  it's inside. It says that there's no such frame only if the test has ended.
 - Each pattern's total is the number of frames that show it.
 - A window has exactly the patterns and settings of the frames from START up to END, so its totals
   count just those frames, and windows that meet add up. Once START and END are frames, the window
   is refused only if they're out of order or beyond the length.
 - `expand` prints the header and a row for each `show` that's played, and nothing else. Holding each
   row for its frames gives the patterns and settings of the unrolled test.
-- In the unrolled test, a setting has its outer value again after each block, even if a `from` or a
-  `step` changed it: what follows plays as if only the outer block's own `set` and `add` had come
-  before. A pass starts a stepped setting at its `from`, or else at its outer value, plus a step for
-  each earlier pass.
+- A setting has its outer value again after each block, whether a `set`, an `add`, a `from` or a
+  `step` changed it there.
+- A stepped setting starts the first pass at its `from`, or else at its outer value. Each later pass
+  starts one step further on.
 
 These are proved of the code that reads the input.
 - A recording that's accepted is written back as the same text, apart from its line ends and
   byte-order mark. If its lines all end with LF and it has no such mark, that's the same bytes.
-- Reading a word of a sequence file as a whole number gives the value of its digits, or refuses it.
-  Plain digits are read however many there are, and so is a plainly written number in a recording.
-- Given a time and a rate as fractions, the count of whole frames is right, and so is whether any
-  time is left over.
+- A whole number in a sequence file is read as the value of its digits, or refused. No number is too
+  long to be read, there or in a recording.
 
-For `fold --rate`, this is proved of a count of frames and a rate as a fraction.
-- The time that's worked out is exactly as long as the frames, and is in the largest of `h`, `m`,
-  `s` and `ms` that gives a whole number. There's no such time only if none of them does.
+These are proved of the arithmetic on times. Reading a time or a rate is only tested.
+- A time becomes the right count of whole frames, and any time that's left over is noticed.
+- The time that `fold --rate` works out for a length is exactly as long as its frames, and is in the
+  largest of `h`, `m`, `s` and `ms` that gives a whole number. It finds one whenever there is one.
 
 **Checked on every run:** `fold` parses and plays its own output, with or without `--rate`, and
 prints it only if that gives the recording. The check itself is proved: if it passes, `expand`

@@ -241,8 +241,8 @@ wording the answer are only tested, as listed further down.
 These are proved of the code that reads the input.
 - A recording that's accepted is written back as the same text, apart from its line ends and
   byte-order mark. If its lines all end with LF and it has no such mark, that's the same bytes.
-- A whole number in a sequence file is read as the value of its digits, or refused. No number is too
-  long to be read, there or in a recording.
+- A whole number in a sequence file is read as the value of its digits, or refused. One that's
+  written plainly is always read, however long it is, both there and in a recording.
 
 These are proved of the arithmetic on times. Reading a time or a rate is only tested.
 - A time becomes the right count of whole frames, and any time that's left over is noticed.

@@ -337,6 +337,51 @@ test "at takes a clock time, but a sequence file doesn't" with scenarios {
   })
 }
 
+const two_colors = "rate 59.94\nshow red 600\nshow green 600\n"
+
+test "a printed time, typed back in, means the same frame or length" with scenarios {
+  with_tool(() => {
+    expect run_command("at - 600 0:00:10.011 0:00:10.010 0", input: two_colors) == printed("""
+      frame 600 (0:00:10.011)
+        pattern: green (frames 600 to 1199)
+      frame 600 (0:00:10.011)
+        pattern: green (frames 600 to 1199)
+      frame 599 (0:00:09.994)
+        pattern: red (frames 0 to 599)
+      frame 0 (0:00:00.000)
+        pattern: red (frames 0 to 599)
+
+      """)
+    expect run_command("length -", input: two_colors) == printed("1200 frames (0:00:20.021)\n")
+    expect run_command("patterns - --to 0:00:20.021", input: two_colors) == printed("""
+      pattern  frames   share         time
+      green       600  50.00%  0:00:10.011
+      red         600  50.00%  0:00:10.011
+
+      """)
+  })
+}
+
+test "rounding up carries into the hours, and a fast rate gets more decimals" with scenarios {
+  with_tool(() => {
+    expect run_command("length -", input: "rate 60000/1001\nshow white 3020979\n")
+      == printed("3020979 frames (14:00:00.000)\n")
+
+    input = "rate 1440\nshow red 1\nshow green 1\nshow blue 1440\n"
+    expect run_command("at - 1 0:00:00.0007 2 1440", input: input) == printed("""
+      frame 1 (0:00:00.0007)
+        pattern: green (frames 1 to 1)
+      frame 1 (0:00:00.0007)
+        pattern: green (frames 1 to 1)
+      frame 2 (0:00:00.0014)
+        pattern: blue (frames 2 to 1441)
+      frame 1440 (0:00:01.0000)
+        pattern: blue (frames 2 to 1441)
+
+      """)
+  })
+}
+
 const log: Str = embed "../examples/log.csv"
 
 test "fold prints a sequence that expand turns back into the recording" with scenarios {

@@ -154,14 +154,25 @@ fn in_unit(frames: Nat, rate: Rate, unit: Unit) -> WholeTime? {
   if division.remainder.is_zero() { WholeTime { count: division.quotient, unit } } else { none }
 }
 
-// Returns how long these frames take, as hours:minutes:seconds, cut off at the millisecond.
+// Returns how long these frames take, as hours:minutes:seconds.
 pub fn clock_time(frames: Nat, rate: Rate) -> Text {
-  milliseconds = divide(times(frames.mul(rate.denominator), 1000), rate.numerator).quotient
-  hours = divide(milliseconds, Nat.from_u64(Unit.h.milliseconds))
+  time = printed_seconds(frames, rate)
+  seconds = divide(time.numerator, time.denominator)
+  hours = divide(seconds.quotient, Nat.from_u64(3600))
   rest = Int(hours.remainder.to_u64() else panic("it's less than an hour"))
-  minutes = rest / 60_000
-  seconds = rest / 1000 % 60
-  "{hours.quotient}:{minutes.zero_pad(2)}:{seconds.zero_pad(2)}.{(rest % 1000).zero_pad(3)}"
+  decimals = seconds.remainder.decimal().pad_start(time.denominator.decimal().size - 1, '0')
+  "{hours.quotient}:{(rest / 60).zero_pad(2)}:{(rest % 60).zero_pad(2)}.{decimals}"
+}
+
+// The denominator is a power of ten, with a zero for each decimal that's printed.
+fn printed_seconds(frames: Nat, rate: Rate) -> Fraction {
+  // Typed back in, the time means these same frames.
+  claim frames_in(Fraction { ..result, numerator: times(result.numerator, 1000) }, rate).whole
+    == frames
+
+  denominator = Nat.from_u64(1000)
+  ticks = divide(frames.mul(rate.denominator).mul(denominator), rate.numerator)
+  Fraction { numerator: ticks.quotient, denominator }
 }
 
 fn times(number: Nat, factor: u64) -> Nat { number.mul(Nat.from_u64(factor)) }

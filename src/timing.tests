@@ -85,6 +85,20 @@ test "a clock time is the last whole millisecond" (count: u32, top: Positive, bo
     == Int(count) * 1000 * bottom / top
 }
 
+type Zeros = Int where 0 <= it <= 30
+
+test "a printed time is read back as the same frames, at any rate" (
+  count: u64,
+  top: Positive,
+  bottom: Positive,
+  zeros: Zeros,
+) {
+  power = "0".repeat(zeros)
+  per_second = each("{top}{power}/{bottom}", "{top}/{bottom}{power}", "1{power}.{top}", "1{power}")
+  shown = clock_time(Nat.from_u64(count), rate(per_second))
+  expect frames(shown, per_second).trim_prefix("over ") == "{count}"
+}
+
 fn spelled(count: u64, per_second: Str) -> Text {
   spelled_length(Nat.from_u64(count), rate(per_second))
 }

@@ -18,6 +18,8 @@
 6. A folded sequence expands to exactly the recording that it came from. A recording is its header
    and rows: line ends and a byte-order mark are no part of it, and all else must come back exactly.
 7. A mistake in my file is refused with its line, and never guessed at or rounded away.
+8. The time that's printed for a frame or for the test's length, typed back in, means exactly that
+   frame or length, at every rate.
 
 ## Other rules
 - Frames count from 0, so frame N is what shows once N frames have passed.
@@ -30,8 +32,7 @@
   it's the frame that's showing. It has one unit or is a clock time, so an hour and a half is
   `1.5h`, `90m` or `1:30:00`. A clock time has no underscores, and sequence files don't take it.
 - A refusal prints nothing on standard output, so if any of its frames is refused, `at` prints none.
-- Times are printed as hours:minutes:seconds, cut off at the millisecond. Shares are rounded, so
-  they may not add up to 100%.
+- Shares are rounded, so they may not add up to 100%.
 - `patterns` lists the longest first, then by name, and leaves out a pattern that's never played.
   Frames, shares, times and order go by the window alone.
 - A window's START and END become frames before they're compared with the length or each other. So a

@@ -147,6 +147,9 @@ START and END are frames or times, as for `at`. A time stands for the whole fram
 by then, and needs a rate. A clock time has hours, two digits each for minutes and seconds, and
 optional decimals, as in `0:00:02.75`. Sequence files don't take that form.
 
+Every command rounds a printed time up, unless it's exact, so it means the same frame when it's
+typed back in. It has three decimals at rates up to 1,000, four up to 10,000, and so on.
+
 Frames, shares, times and order go by the window alone. A pattern's lines stay together, with the
 lowest values first, and the first named setting decides first. A split of more than 100,000 lines
 is refused, so narrow the window or split by another setting.
@@ -246,6 +249,8 @@ These are proved of the code that reads the input.
 
 These are proved of the arithmetic on times. Reading a time or a rate is only tested.
 - A time becomes the right count of whole frames, and any time that's left over is noticed.
+- The time that's worked out for printing a frame or a length becomes that same frame or length
+  again, at every rate. Writing its digits, and how many decimals it has, are only tested.
 - The time that `fold --rate` works out for a length is exactly as long as its frames, and is in the
   largest of `h`, `m`, `s` and `ms` that gives a whole number. It finds one whenever there is one.
 

@@ -49,7 +49,7 @@ test "at prints the pattern, the settings and the passes" with scenarios {
         in line 13: pass 1 of 2500
         in line 14: pass 2 of 5
         in line 15: run colors
-      frame 107999999 (499:59:59.983)
+      frame 107999999 (499:59:59.984)
         pattern: rest (frames 107999100 to 107999999)
         brightness: 0
         temperature: 70
@@ -95,9 +95,9 @@ test "frames, shares, times and order go by the window alone" with scenarios {
     ] {
       expect run_command("patterns {arguments}", input: input) == printed("""
         pattern  frames   share         time
-        gray         30  40.00%  0:00:00.500
-        white        25  33.33%  0:00:00.417
-        rest         20  26.67%  0:00:00.333
+        gray         30  40.00%  0:00:00.501
+        white        25  33.33%  0:00:00.418
+        rest         20  26.67%  0:00:00.334
 
         """)
     }
@@ -322,7 +322,7 @@ test "at takes a clock time, but a sequence file doesn't" with scenarios {
   with_tool(() => {
     input = "rate 60\nshow red 90m\nshow green 1h\n"
     expect run_command("at - 1:29:59.999 1:30:00", input: input) == printed("""
-      frame 323999 (1:29:59.983)
+      frame 323999 (1:29:59.984)
         pattern: red (frames 0 to 323999)
       frame 324000 (1:30:00.000)
         pattern: green (frames 324000 to 539999)

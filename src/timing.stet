@@ -1,4 +1,6 @@
 // Converts between frames and time, in exact fractions.
+part proofs/timing
+
 import big { Nat }
 import system
 import ./numbers
@@ -52,7 +54,7 @@ fn parse_clock_time(text: Str) -> Fraction? {
     times(try Nat.parse_decimal(hours, system.no_limit), 60).add(try Nat.parse_decimal(minutes))
   rest = try parse_decimal(seconds)
   all_seconds = times(whole_minutes, 60).mul(rest.denominator).add(rest.numerator)
-  Fraction { ..rest, numerator: times(all_seconds, Unit.s.milliseconds) }
+  in_milliseconds(Fraction { ..rest, numerator: all_seconds })
 }
 
 fn is_sixtieth(text: Str) -> Bool { text.bytes is ['0'..='5', '0'..='9'] }
@@ -154,7 +156,7 @@ fn in_unit(frames: Nat, rate: Rate, unit: Unit) -> WholeTime? {
   if division.remainder.is_zero() { WholeTime { count: division.quotient, unit } } else { none }
 }
 
-// Returns how long these frames take, as hours:minutes:seconds.
+// Returns how long these frames take, as hours:minutes:seconds, rounded up.
 pub fn clock_time(frames: Nat, rate: Rate) -> Text {
   time = printed_seconds(frames, rate)
   seconds = divide(time.numerator, time.denominator)
@@ -167,16 +169,43 @@ pub fn clock_time(frames: Nat, rate: Rate) -> Text {
 // The denominator is a power of ten, with a zero for each decimal that's printed.
 fn printed_seconds(frames: Nat, rate: Rate) -> Fraction {
   // Typed back in, the time means these same frames.
-  claim frames_in(Fraction { ..result, numerator: times(result.numerator, 1000) }, rate).whole
-    == frames
+  claim frames_in(in_milliseconds(result), rate).whole.value() == frames.value() by {
+    read_within(frames, result, rate)
+  }
 
-  denominator = Nat.from_u64(1000)
-  ticks = divide(frames.mul(rate.denominator).mul(denominator), rate.numerator)
-  Fraction { numerator: ticks.quotient, denominator }
+  denominator = Nat.from_u64(10).pow(decimal_places(rate))
+  numerator = divide_up(frames.mul(rate.denominator).mul(denominator), rate.numerator)
+  Fraction { numerator, denominator }
+}
+
+fn in_milliseconds(seconds: Fraction) -> Fraction {
+  Fraction { ..seconds, numerator: times(seconds.numerator, Unit.s.milliseconds) }
+}
+
+// Returns three for rates up to 1,000, four up to 10,000, and so on.
+fn decimal_places(rate: Rate) -> Size {
+  // The last place is no longer than a frame, so rounding up can't reach the next frame.
+  claim rate.numerator.value() <= big.power(10, result) * rate.denominator.value()
+
+  below_rate = divide_up(rate.numerator, rate.denominator).checked_sub(Nat.from_u64(1))
+    else panic("no rate is zero")
+  proof digits_bound(below_rate.value(), max(3, decimal(below_rate.value()).size))
+  max(3, below_rate.decimal().size)
 }
 
 fn times(number: Nat, factor: u64) -> Nat { number.mul(Nat.from_u64(factor)) }
 
 fn divide(number: Nat, divisor: Nat) -> big.NatDivision {
   number.div_rem(divisor) else panic("no rate or denominator is zero")
+}
+
+fn divide_up(number: Nat, divisor: Nat) -> Nat {
+  claim number.value() <= result.value() * divisor.value() < number.value() + divisor.value()
+
+  division = divide(number, divisor)
+  if division.remainder.is_zero() {
+    division.quotient
+  } else {
+    division.quotient.add(Nat.from_u64(1))
+  }
 }

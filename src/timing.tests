@@ -38,10 +38,20 @@ test "a malformed clock time is refused" {
   expect parse_position("1:00.5:00") is none
 }
 
-test "frames are shown as a time, cut off at the millisecond" {
+test "frames are shown as a time, rounded up" {
   expect clock_time(Nat.zero(), rate("60")) == "0:00:00.000"
-  expect clock_time(Nat.from_u64(215_999), rate("60")) == "0:59:59.983"
+  expect clock_time(Nat.from_u64(215_999), rate("60")) == "0:59:59.984"
   expect clock_time(Nat.from_u64(216_000_000), rate("60000/1001")) == "1001:00:00.000"
+}
+
+test "a time has three decimals at rates up to 1,000, and another for each power of ten" {
+  expect clock_time(Nat.from_u64(1), rate("1/7200")) == "2:00:00.000"
+  for zeros in [3, 4, 5, 19, 20, 6000] {
+    (power, last_place) = ("1{"0".repeat(zeros)}", "0:00:00.{"0".repeat(zeros - 1)}1")
+    expect clock_time(Nat.from_u64(1), rate(power)) == last_place
+    expect clock_time(Nat.from_u64(1), rate("{power}0/10")) == last_place
+    expect clock_time(Nat.from_u64(1), rate("{power}.001")) == "{last_place}0"
+  }
 }
 
 type Small = Int where 0 <= it <= 9999
@@ -75,14 +85,19 @@ test "a clock time is the same as its seconds" (
     == frames("{hours * 3600 + minutes * 60 + seconds}{decimals}s", "{top}/{bottom}")
 }
 
-test "a clock time is the last whole millisecond" (count: u32, top: Positive, bottom: Positive) {
+test "a clock time is rounded up at its last decimal" (
+  count: u32,
+  top: Positive,
+  bottom: Positive,
+) {
   shown = clock_time(Nat.from_u64(count), rate("{top}/{bottom}"))
-  [hours, minutes, seconds, thousandths] = shown.split_in(ascii_set(":."))
+  [hours, minutes, seconds, decimals] = shown.split_in(ascii_set(":."))
       .filter_map(part => part.to_int())
     else panic("{shown} isn't a clock time")
-  expect minutes < 60 and seconds < 60 and shown.size == "{hours}:00:00.000".size
-  expect ((hours * 60 + minutes) * 60 + seconds) * 1000 + thousandths
-    == Int(count) * 1000 * bottom / top
+  places = if top <= 1000 * bottom { 3 } else { 4 }
+  expect minutes < 60 and seconds < 60 and shown.size == "{hours}:00:00.".size + places
+  expect ((hours * 60 + minutes) * 60 + seconds) * 10.pow(places) + decimals
+    == (Int(count) * 10.pow(places) * bottom).ceil_div(top)
 }
 
 type Zeros = Int where 0 <= it <= 30

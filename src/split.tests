@@ -1,3 +1,4 @@
+import tasks
 import ./model { Statement }
 import ./parser
 import ./tally { TooManyLines }
@@ -77,4 +78,27 @@ test "2^60 ways to set settings to the values that they already have are one lin
 test "ramps that are nested 12,000 deep are refused without tallying each level" {
   text = "setting a 0 {"repeat 10 step a by 1 \{".repeat(12_000)} rest 1 {"}".repeat(12_000)}"
   expect by_settings(parser.parse(text), [0]) fails TooManyLines {}
+}
+
+// Returns a copy of the text for each number from 1, with that number in place of each N.
+fn numbered(count: Int, text: Str) -> Text {
+  List.filled_by(count, index => text.replace("N", "{index + 1}")).join("\n")
+}
+
+// The plans below are real ones in miniature, and so is their limit on lines.
+const sweep = "setting level 0; sequence sweep \{ repeat 1000 step level by 1 \{ show gray 1 } }"
+
+// Counts the lines of a split by level. The test fails if that goes over the limits.
+fn lines_within(limits: tasks.Limits, plan: Plan) -> Int {
+  tasks.isolated(limits: limits, () => by_settings(plan, [0], limit: 1500).size)
+}
+
+// That's room for about 30 tables of the sweep.
+const few_tables = tasks.Limits { memory: 3 << 20 }
+
+test "days that are played again in braces don't each keep a table" {
+  top = "{sweep} {numbered(100, `sequence dayN { run sweep; rest N }`)}"
+  days = numbered(100, "run dayN")
+  again = each(days, "\{ {days} }")
+  expect lines_within(few_tables, parser.parse("{top} {days} {again}")) == 1001
 }

@@ -102,3 +102,44 @@ test "days that are played again in braces don't each keep a table" {
   again = each(days, "\{ {days} }")
   expect lines_within(few_tables, parser.parse("{top} {days} {again}")) == 1001
 }
+
+table Day  | statements: Str {
+  shared   | `run sweep; rest N`
+  shifted  | `run sweep; add level 1; run sweep`
+  own_ramp | `repeat 1000 step level by 1 { show gray N }`
+}
+
+// What's put around some statements.
+table Around | before: Str                  | after: Str {
+  nothing    | ""                           | ""
+  braces     | `{`                          | `}`
+  repeated   | `repeat 2 {`                 | `}`
+  raised     | `{ add level 1`              | `}`
+  fixed      | `{ set level 7`              | `}`
+  ramp       | `repeat 3 step level by 1 {` | `}`
+}
+
+fn Around.of(self, statements: Str) -> Text { "{@before} {statements} {@after}" }
+
+// One way to play 60 days: in groups of some size, with something around each and around them all.
+data Round { days_in_group: GroupSize, group: Around, all: Around, is_backward: Bool }
+type GroupSize = Int where 1 <= it <= 6
+type Rounds = List<Round> where 2 <= it.size <= 3
+
+fn Round.statements(self) -> Text {
+  var days = List.filled_by(60, index => "run day{index + 1}")
+  if @is_backward { days.reverse() }
+
+  @all.of(days.chunks(@days_in_group).map(group => @group.of(group.join("\n"))).join("\n"))
+}
+
+test "a split keeps just a few tables, however its days are played again" (
+  day: Day,
+  rounds: Rounds,
+  skipped: u8,
+) {
+  top = "{sweep} {numbered(60, "sequence dayN \{ {day.statements} }")}"
+  whole = parser.parse("{top} {rounds.map(round => round.statements()).join("\n")}")
+  plan = window.between(whole, Nat.from_u64(skipped), whole.length())
+  expect lines_within(few_tables, plan) >= 1000
+}

@@ -22,20 +22,22 @@ data Point { values: List<Integer>, others: List<Nat> }
 // A column that has the same value in every play needs no tallies of its own.
 fn Point.moves(self) -> List<Bool> { @others.map(count => not count.is_zero()) }
 
-// A repeat in a block. `first_pass` is a point in that block, and not in the body.
-data Use { body: Size, first_pass: Point, passes: Nat, stride: List<Integer> }
+// A repeat in the block `user`. `first_pass` is a point in that block, and not in the body.
+data Use { user: Size, body: Size, first_pass: Point, passes: Nat, stride: List<Integer> }
 
 // A block that's played.
 type Summary {
   start: Point,
   tallies: Map<List<Bool>, Tally> = Map(),  // by which columns move
-  uses: List<(Use, Nat)> = [],              // that aren't in the tallies yet, and how many of each
-  users: Size = 0,                          // the uses of this block that still need its tallies
+  uses: List<Use> = [],  // that haven't been followed yet
+  missing: Size = 0,  // how many of its uses aren't in the tallies yet
+  users: Map<Use, Nat> = Map(),  // the uses that still need its tallies, and how many of each
 }
 
 type Splitter {
-  columns: Map<Size, Size>,               // by setting
+  columns: Map<Size, Size>,  // by setting
   summaries: Map<Size, Summary> = Map(),  // by block
+  kept: Set<Size> = Set(),  // the blocks with large tallies that are waiting to be used again
   lines: Lines,
 }
 
@@ -111,15 +113,15 @@ fn Splitter.read_block(edit self, plan: Plan, block: Size) {
       }
       :change(change) => point.apply(change, @columns)
       :repeat(repeat) => if not plan.length_of(item).is_zero() {
-        edit copies = uses.get_or_insert(use_of(repeat, point, @columns), Nat.zero())
+        edit copies = uses.get_or_insert(use_of(repeat, block, point, @columns), Nat.zero())
         copies = copies.add(one)
       }
     }
   }
 
-  for use, _ in uses { @note_starts(use) }
+  for use, copies in uses { @note_use(use, copies) }
 
-  @summaries[block].uses = uses.into_list()
+  @summaries[block].uses = uses.keys()
 }
 
 fn Point.apply(edit self, change: Change, columns: Map<Size, Size>) {
@@ -134,7 +136,7 @@ fn Point.apply(edit self, change: Change, columns: Map<Size, Size>) {
   }
 }
 
-fn use_of(repeat: Repeat, outside: Point, columns: Map<Size, Size>) -> Use {
+fn use_of(repeat: Repeat, user: Size, outside: Point, columns: Map<Size, Size>) -> Use {
   var first_pass = outside, stride = List.filled(columns.size, zero)
   skipped = repeat.skipped.to_integer()
   for step in repeat.steps {
@@ -144,13 +146,14 @@ fn use_of(repeat: Repeat, outside: Point, columns: Map<Size, Size>) -> Use {
     if repeat.count != one { stride[column] = step.amount }
   }
 
-  Use { body: repeat.body, first_pass, passes: repeat.count, stride }
+  Use { user, body: repeat.body, first_pass, passes: repeat.count, stride }
 }
 
 // The first use of a block gives the play that's tallied. Each may start it at other values too.
-fn Splitter.note_starts(edit self, use: Use) {
+fn Splitter.note_use(edit self, use: Use, copies: Nat) {
+  @summaries[use.user].missing += 1
   edit body = @summaries.get_or_insert(use.body, Summary { start: use.first_pass })
-  body.users += 1
+  body.users[use] = copies
   later_passes = use.passes.checked_sub(one) else panic("a repeat that's played has a pass")
   for column, edit others in body.start.others {
     // However the passes overlap, each one reaches a value beyond all those before it.
@@ -168,25 +171,54 @@ fn Splitter.note_starts(edit self, use: Use) {
 fn Splitter.add_all_uses(edit self, whole_test: Size) {
   var unfinished: List<Size> = [whole_test]
   while unfinished.last() is some(block) {
-    (use, copies) = @summaries[block].uses.pop() else {
+    use = @summaries[block].uses.pop() else {
       _ = unfinished.pop()
       continue
     }
 
     if @summaries[use.body].uses.is_empty() {
-      @add_use(block, use, copies)
+      @add_use(use)
+      @keep_or_hand_on(use.body)
     } else {
       unfinished.push(use.body)
-      @summaries[block].uses.push((use, copies))
+      @summaries[block].uses.push(use)
     }
   }
 }
 
-// Adds a repeat's frames to its block's tallies, once those of its body are complete.
-fn Splitter.add_use(edit self, block: Size, use: Use, copies: Nat) {
+// A complete block's tallies can wait for its other users, or be added to them all now and dropped.
+// That may start a tally in each user, so it's only done once as many blocks are waiting already.
+// Then one sweep waits for a thousand days, but the days don't all wait to be played again.
+fn Splitter.keep_or_hand_on(edit self, block: Size) {
+  var complete: List<Size> = [block]
+  while complete.pop() is some(body) {
+    if not @summaries[body].tallies.any((_, tally) => tally.is_large(@lines)) { continue }
+
+    if @summaries[body].users.size > @kept.size {
+      @kept.add(body)
+      continue
+    }
+
+    for use in @summaries[body].users.keys() {
+      @add_use(use)
+      if @summaries[use.user].missing == 0 { complete.push(use.user) }
+    }
+  }
+}
+
+// Adds a repeat's frames to its user's tallies, unless they're there. Its body has to be complete.
+fn Splitter.add_use(edit self, use: Use) {
+  copies = @summaries[use.body].users.swap_remove(use) else return
+  @summaries[use.user].missing -= 1
   edit body = @summaries[use.body]
-  body.users -= 1
-  tallies = if body.users == 0 { replace(edit body.tallies, Map()) } else { copy body.tallies }
+  if body.users.is_empty() { _ = @kept.swap_remove(use.body) }
+
+  tallies = if body.users.is_empty() {
+    replace(edit body.tallies, Map())
+  } else {
+    copy body.tallies
+  }
+
   shift = List.filled_by(
     @columns.size,
     column => use.first_pass.values[column].sub(body.start.values[column]),
@@ -201,7 +233,7 @@ fn Splitter.add_use(edit self, block: Size, use: Use, copies: Nat) {
       moves.size,
       column => moves[column] and not use.first_pass.others[column].is_zero(),
     )
-    @summaries[block].tallies.get_or_insert(still_moves, Tally()).merge(played)
+    @summaries[use.user].tallies.get_or_insert(still_moves, Tally()).merge(played)
   }
 }
 

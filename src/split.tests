@@ -1,4 +1,5 @@
 import tasks
+import ./expand
 import ./model { Statement }
 import ./parser
 import ./tally { TooManyLines }
@@ -142,4 +143,44 @@ test "a split keeps just a few tables, however its days are played again" (
   whole = parser.parse("{top} {rounds.map(round => round.statements()).join("\n")}")
   plan = window.between(whole, Nat.from_u64(skipped), whole.length())
   expect lines_within(few_tables, plan) >= 1000
+}
+
+// In the model, a sequence is only run from one block. Here each may run any of those above it.
+type Part = show(model.Frames) | add(model.Amount) | set(model.Amount) | run(above: u8, Around)
+type Parts = List<Part> where it.size <= 4
+type Sequences = List<Parts> where it.size <= 5
+
+fn with_shared_sequences(sequences: Sequences) -> Text {
+  var text = "setting level 7; sequence s0 \{ rest 1 }\n"
+  for index, parts in sequences {
+    statements = parts.map(part => match part {
+      :show(frames) => "show red {frames}"
+      :add(amount) => "add level {amount}"
+      :set(value) => "set level {value}"
+      :run(above, around) => around.of("run s{index - Int(above) % (index + 1)}")
+    })
+
+    text.add("sequence s{index + 1} \{ run s{index}; {statements.join("; ")} }\n")
+  }
+
+  text + "run s{sequences.size}"
+}
+
+test "a split of sequences that share others matches their expansion" (
+  sequences: Sequences,
+  skipped: u8,
+) {
+  whole = parser.parse(with_shared_sequences(sequences))
+  start = Nat.from_u64(skipped).div_rem(whole.length())?.remainder else panic("s0 has a frame")
+  plan = window.between(whole, start, whole.length())
+  var player = expand.Player(plan), expected = Map<Line, Nat>()
+  while player.next() is some(row) {
+    edit frames =
+      expected.get_or_insert(Line { pattern: row.pattern, values: row.values }, Nat.zero())
+    frames = frames.add(row.frames)
+  }
+
+  // The limit decides which tallies are large.
+  expect Map.of_pairs(by_settings(plan, [0], each(expected.size, max_lines))) == expected
+  expect by_settings(plan, [0], expected.size - 1) fails TooManyLines {}
 }

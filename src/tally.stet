@@ -33,6 +33,9 @@ pub fn Tally.entries(self, lines: Lines) -> List<(Line, Nat)> {
   @frames.map((number, frames) => (lines.numbers.key_at(number), frames))
 }
 
+// Whether this takes enough memory to matter, beside a table that's at the limit.
+pub fn Tally.is_large(self, lines: Lines) -> Bool { @frames.size > lines.limit / 100 }
+
 pub fn Tally.count(edit self, line: Line, frames: Nat, edit lines: Lines) {
   @add(lines.number(line), frames)
 }

@@ -85,3 +85,8 @@ expect_split '100000 199995' --from 5
 } > in.seq
 expect_split '10 11' --from "$(copies 9998 9 | tr -d '\n')89"
 expect_equal "$(tail -n 2 out | tr -s ' \n' ' ')" 'rest 89999 2 18.18% rest 90000 1 9.09% '
+
+# Braces around each run of a large sweep don't make the split go through it again each time.
+sweep='setting level 0; sequence sweep { repeat 65_536 step level by 1 { show gray 1 } }'
+{ echo "$sweep setting cycle 0"; seq 50000 | sed 's/.*/{ set cycle &; run sweep }/'; } > in.seq
+(ulimit -t 10; expect_split '65536 3276800000')

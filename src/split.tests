@@ -184,3 +184,29 @@ test "a split of sequences that share others matches their expansion" (
   expect Map.of_pairs(by_settings(plan, [0], each(expected.size, max_lines))) == expected
   expect by_settings(plan, [0], expected.size - 1) fails TooManyLines {}
 }
+
+// None of these changes the levels that a run plays, except in the same way for every N.
+table Wrapper | before: Str                  | after: Str {
+  braces      | `{`                          | `}`
+  labeled     | `{ set cycle N`              | `}`
+  resting     | `{ rest N`                   | `}`
+  repeated    | `repeat N {`                 | `}`
+  counted     | `repeat 2 step cycle by N {` | `}`
+  raised      | `{ add level 1`              | `}`
+  fixed       | `{ set level 7`              | `}`
+}
+
+type Wrappers = List<Wrapper> where 1 <= it.size <= 3
+
+test "runs that play the same levels are gone through once, whatever is around each" (
+  wrappers: Wrappers,
+  is_named: Bool,
+) {
+  var line = "run sweep"
+  for wrapper in wrappers { line = "{wrapper.before} {line} {wrapper.after}" }
+  if is_named { line = "sequence dayN \{ {line} } run dayN" }
+
+  // A test counts this time in steps. It's too little to go through the sweep for each run.
+  plan = parser.parse("{sweep} setting cycle 0 {numbered(1000, line)}")
+  expect lines_within(tasks.Limits { cpu: :total(50ms) }, plan) >= 1000
+}

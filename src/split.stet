@@ -4,6 +4,9 @@
 // gives the same lines, except that a value moves with the start unless a `set` or a `from` inside
 // has fixed it. So a block keeps a tally for each choice of columns that move, and a ramp in a
 // column that doesn't move only multiplies the frames.
+//
+// A block whose plays are all alike has no tallies. It's counted as part of its user, so that the
+// runs in it join any others that play the same lines.
 import big { Integer, Nat }
 import ./meaning { unrolled }
 import ./plan { Change, Plan, Repeat }
@@ -22,22 +25,27 @@ data Point { values: List<Integer>, others: List<Nat> }
 // A column that has the same value in every play needs no tallies of its own.
 fn Point.moves(self) -> List<Bool> { @others.map(count => not count.is_zero()) }
 
-// A repeat in the block `user`. `first_pass` is a point in that block, and not in the body.
+// A repeat that's counted in the tallies of the block `user`. `first_pass` is a point in that
+// block, and not in the body. If no column steps, it has one pass, and the others count as copies
+// of it.
 data Use { user: Size, body: Size, first_pass: Point, passes: Nat, stride: List<Integer> }
 
-// A block that's played.
+fn Use.is_ramp(self) -> Bool { @passes != one }
+
+// A block that's played. A use is given by its position in `Splitter.uses`.
 type Summary {
   start: Point,
   tallies: Map<List<Bool>, Tally> = Map(),  // by which columns move
-  uses: List<Use> = [],  // that haven't been followed yet
-  missing: Size = 0,  // how many of its uses aren't in the tallies yet
-  users: Map<Use, Nat> = Map(),  // the uses that still need its tallies, and how many of each
+  uses: List<Size> = [],                    // that haven't been followed yet
+  missing: Size = 0,                        // how many uses have yet to be added to its tallies
+  users: Set<Size> = Set(),                 // the uses of this block that still need its tallies
 }
 
 type Splitter {
-  columns: Map<Size, Size>,  // by setting
+  columns: Map<Size, Size>,               // by setting
   summaries: Map<Size, Summary> = Map(),  // by block
-  kept: Set<Size> = Set(),  // the blocks with large tallies that are waiting to be used again
+  uses: Map<Use, Nat> = Map(),            // how many copies there are of each
+  kept: Set<Size> = Set(),                // the blocks whose large tallies wait to be used again
   lines: Lines,
 }
 
@@ -101,27 +109,38 @@ fn find_lines(plan: Plan, settings: [Size], limit: Size) -> List<(Line, Nat)> {
 
 // Tallies a block's own shows, and lists its repeats.
 fn Splitter.read_block(edit self, plan: Plan, block: Size) {
-  var point = copy @summaries[block].start, uses = Map<Use, Nat>()
+  (user, plays) = @join_user(block) else (block, one)
+  var point = copy @summaries[block].start, uses = Set<Size>()
   for item in plan.blocks[block].items {
     match item {
       :show(pattern, frames) => {
         // Deeply nested ramps are refused here, since tallying up to the limit would take long.
         for others in point.others { @lines.expect_room(others.add(one)) }
 
-        edit own = @summaries[block].tallies.get_or_insert(point.moves(), Tally())
-        own.count(Line { pattern, values: copy point.values }, frames, edit @lines)
+        edit own = @summaries[user].tallies.get_or_insert(point.moves(), Tally())
+        own.count(Line { pattern, values: copy point.values }, frames.mul(plays), edit @lines)
       }
       :change(change) => point.apply(change, @columns)
       :repeat(repeat) => if not plan.length_of(item).is_zero() {
-        edit copies = uses.get_or_insert(use_of(repeat, block, point, @columns), Nat.zero())
-        copies = copies.add(one)
+        use = use_of(repeat, user, point, @columns)
+        uses.add(@note_use(use, plays.mul(if use.is_ramp() { one } else { repeat.count })))
       }
     }
   }
 
-  for use, copies in uses { @note_use(use, copies) }
+  @summaries[block].uses = uses.into_list()
+}
 
-  @summaries[block].uses = uses.keys()
+// If all of a block's plays are alike and in one user, takes that use away and returns the user and
+// the number of plays. A number of many digits is left to multiply the block's finished tallies,
+// since it would slow down each sum inside.
+fn Splitter.join_user(edit self, block: Size) -> (Size, Nat)? {
+  if @summaries[block].users.size != 1 { return none }
+
+  number = @summaries[block].users.key_at(0)
+  if @uses.key_at(number).is_ramp() or @uses.value_at(number).bit_length() > 128 { return none }
+
+  (@uses.key_at(number).user, try @take_copies(number))
 }
 
 fn Point.apply(edit self, change: Change, columns: Map<Size, Size>) {
@@ -146,14 +165,37 @@ fn use_of(repeat: Repeat, user: Size, outside: Point, columns: Map<Size, Size>) 
     if repeat.count != one { stride[column] = step.amount }
   }
 
-  Use { user, body: repeat.body, first_pass, passes: repeat.count, stride }
+  passes = if stride.all(amount => amount.is_zero()) { one } else { repeat.count }
+  Use { user, body: repeat.body, first_pass, passes, stride }
+}
+
+// Adds copies of a use, and returns its position.
+fn Splitter.note_use(edit self, use: Use, copies: Nat) -> Size {
+  number = @uses.position_or_insert(use, Nat.zero())
+  edit total = @uses.value_at(number)
+  is_new = total.is_zero()
+  total = total.add(copies)
+  if is_new {
+    @note_starts(use)
+    @summaries[use.body].users.add(number)
+    @summaries[use.user].missing += 1
+  }
+
+  number
+}
+
+// Marks a use as counted, and returns its copies. Returns none if it's been counted already.
+fn Splitter.take_copies(edit self, number: Size) -> Nat? {
+  (user, body) = (@uses.key_at(number).user, @uses.key_at(number).body)
+  if not @summaries[body].users.swap_remove(number) { return none }
+
+  @summaries[user].missing -= 1
+  replace(edit @uses.value_at(number), Nat.zero())
 }
 
 // The first use of a block gives the play that's tallied. Each may start it at other values too.
-fn Splitter.note_use(edit self, use: Use, copies: Nat) {
-  @summaries[use.user].missing += 1
+fn Splitter.note_starts(edit self, use: Use) {
   edit body = @summaries.get_or_insert(use.body, Summary { start: use.first_pass })
-  body.users[use] = copies
   later_passes = use.passes.checked_sub(one) else panic("a repeat that's played has a pass")
   for column, edit others in body.start.others {
     // However the passes overlap, each one reaches a value beyond all those before it.
@@ -171,17 +213,18 @@ fn Splitter.note_use(edit self, use: Use, copies: Nat) {
 fn Splitter.add_all_uses(edit self, whole_test: Size) {
   var unfinished: List<Size> = [whole_test]
   while unfinished.last() is some(block) {
-    use = @summaries[block].uses.pop() else {
+    number = @summaries[block].uses.pop() else {
       _ = unfinished.pop()
       continue
     }
 
-    if @summaries[use.body].uses.is_empty() {
-      @add_use(use)
-      @keep_or_hand_on(use.body)
+    body = @uses.key_at(number).body
+    if @summaries[body].uses.is_empty() {
+      @add_use(number)
+      @keep_or_hand_on(body)
     } else {
-      unfinished.push(use.body)
-      @summaries[block].uses.push(use)
+      unfinished.push(body)
+      @summaries[block].uses.push(number)
     }
   }
 }
@@ -199,17 +242,18 @@ fn Splitter.keep_or_hand_on(edit self, block: Size) {
       continue
     }
 
-    for use in @summaries[body].users.keys() {
-      @add_use(use)
-      if @summaries[use.user].missing == 0 { complete.push(use.user) }
+    for number in @summaries[body].users.keys() {
+      @add_use(number)
+      user = @uses.key_at(number).user
+      if @summaries[user].missing == 0 { complete.push(user) }
     }
   }
 }
 
 // Adds a repeat's frames to its user's tallies, unless they're there. Its body has to be complete.
-fn Splitter.add_use(edit self, use: Use) {
-  copies = @summaries[use.body].users.swap_remove(use) else return
-  @summaries[use.user].missing -= 1
+fn Splitter.add_use(edit self, number: Size) {
+  copies = @take_copies(number) else return
+  use = @uses.key_at(number)
   edit body = @summaries[use.body]
   if body.users.is_empty() { _ = @kept.swap_remove(use.body) }
 
@@ -226,9 +270,9 @@ fn Splitter.add_use(edit self, use: Use) {
 
   for (moves, first) in take tallies.into_list() {
     var played = first
+    played.multiply(copies)
     played.shift(only(moves, shift), edit @lines)
     played.repeat(use.passes, only(moves, use.stride), edit @lines)
-    played.multiply(copies)
     still_moves = List.filled_by(
       moves.size,
       column => moves[column] and not use.first_pass.others[column].is_zero(),

@@ -196,6 +196,9 @@ table Wrapper | before: Str                  | after: Str {
   fixed       | `{ set level 7`              | `}`
 }
 
+// A test counts this time in steps. It's too little to go through the sweep a thousand times.
+const few_steps = tasks.Limits { cpu: :total(50ms) }
+
 type Wrappers = List<Wrapper> where 1 <= it.size <= 3
 
 test "runs that play the same levels are gone through once, whatever is around each" (
@@ -206,7 +209,13 @@ test "runs that play the same levels are gone through once, whatever is around e
   for wrapper in wrappers { line = "{wrapper.before} {line} {wrapper.after}" }
   if is_named { line = "sequence dayN \{ {line} } run dayN" }
 
-  // A test counts this time in steps. It's too little to go through the sweep for each run.
   plan = parser.parse("{sweep} setting cycle 0 {numbered(1000, line)}")
-  expect lines_within(tasks.Limits { cpu: :total(50ms) }, plan) >= 1000
+  expect lines_within(few_steps, plan) >= 1000
+}
+
+// A window's edge copies the block around the runs, so each of them is then played in two ways.
+test "that's so in any block that a window cuts" (around: Around, wrapper: Wrapper) {
+  line = "{wrapper.before} run sweep {wrapper.after}"
+  whole = parser.parse("{sweep} setting cycle 0 {around.of(numbered(1000, line))}")
+  expect lines_within(few_steps, window.between(whole, one, whole.length())) >= 1000
 }

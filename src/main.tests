@@ -236,6 +236,34 @@ test "a split adds up passes that overlap, however many there are" with scenario
   })
 }
 
+test "a split counts a sequence's runs, in braces or not" with scenarios {
+  with_tool(() => {
+    input = """
+      setting level 0
+      setting cycle 0
+      sequence sweep \{ repeat 3 step level by 1 \{ show gray 1 } }
+      sequence day1 \{ run sweep; rest 1 }
+      sequence day2 \{ run sweep; rest 2 }
+      run day1; run day2
+      \{ run day1; run day2 }
+      \{ set cycle 1; run sweep }
+      \{ set cycle 2; run sweep }
+      \{ set cycle 3; add level 2; run sweep }
+      run day1
+      """
+    expect run_command("patterns - --by level", input: input) == printed("""
+      pattern  level  frames   share
+      gray         0       7  22.58%
+      gray         1       7  22.58%
+      gray         2       8  25.81%
+      gray         3       1   3.23%
+      gray         4       1   3.23%
+      rest         0       7  22.58%
+
+      """)
+  })
+}
+
 test "an enormous ramp is refused, unless the window covers little of it" with scenarios {
   with_tool(() => {
     input = """

@@ -5,8 +5,8 @@
 // has fixed it. So a block keeps a tally for each choice of columns that move, and a ramp in a
 // column that doesn't move only multiplies the frames.
 //
-// A block whose plays are all alike has no tallies. It's counted as part of its user, so that the
-// runs in it join any others that play the same lines.
+// Blocks share tallies where they can, so that runs which play the same lines are counted together,
+// whatever braces are around them.
 import big { Integer, Nat }
 import ./meaning { unrolled }
 import ./plan { Change, Plan, Repeat }
@@ -36,16 +36,17 @@ fn Use.is_ramp(self) -> Bool { @passes != one }
 type Summary {
   start: Point,
   tallies: Map<List<Bool>, Tally> = Map(),  // by which columns move
-  uses: List<Size> = [],                    // that haven't been followed yet
+  uses: Deque<Size> = Deque(),              // that haven't been followed yet
   missing: Size = 0,                        // how many uses have yet to be added to its tallies
   users: Set<Size> = Set(),                 // the uses of this block that still need its tallies
 }
 
 type Splitter {
-  columns: Map<Size, Size>,               // by setting
+  columns: Map<Size, Size>,  // by setting
   summaries: Map<Size, Summary> = Map(),  // by block
-  uses: Map<Use, Nat> = Map(),            // how many copies there are of each
-  kept: Set<Size> = Set(),                // the blocks whose large tallies wait to be used again
+  uses: Map<Use, Nat> = Map(),  // how many copies there are of each
+  hosts: Map<List<(Use, Nat)>, Size> = Map(),  // the first block that's used in each way
+  kept: Set<Size> = Set(),  // the blocks whose large tallies wait to be used again
   lines: Lines,
 }
 
@@ -109,7 +110,7 @@ fn find_lines(plan: Plan, settings: [Size], limit: Size) -> List<(Line, Nat)> {
 
 // Tallies a block's own shows, and lists its repeats.
 fn Splitter.read_block(edit self, plan: Plan, block: Size) {
-  (user, plays) = @join_user(block) else (block, one)
+  home = @find_home(block)
   var point = copy @summaries[block].start, uses = Set<Size>()
   for item in plan.blocks[block].items {
     match item {
@@ -117,30 +118,53 @@ fn Splitter.read_block(edit self, plan: Plan, block: Size) {
         // Deeply nested ramps are refused here, since tallying up to the limit would take long.
         for others in point.others { @lines.expect_room(others.add(one)) }
 
-        edit own = @summaries[user].tallies.get_or_insert(point.moves(), Tally())
-        own.count(Line { pattern, values: copy point.values }, frames.mul(plays), edit @lines)
+        edit own = @summaries[home.user].tallies.get_or_insert(point.moves(), Tally())
+        own.count(Line { pattern, values: copy point.values }, frames.mul(home.plays), edit @lines)
       }
       :change(change) => point.apply(change, @columns)
       :repeat(repeat) => if not plan.length_of(item).is_zero() {
-        use = use_of(repeat, user, point, @columns)
-        uses.add(@note_use(use, plays.mul(if use.is_ramp() { one } else { repeat.count })))
+        use = use_of(repeat, home.user, point, @columns)
+        uses.add(@note_use(use, home.plays.mul(if use.is_ramp() { one } else { repeat.count })))
       }
     }
   }
 
-  @summaries[block].uses = uses.into_list()
+  for number in reverse uses.into_list() { @summaries[home.follower].uses.push_front(number) }
 }
 
-// If all of a block's plays are alike and in one user, takes that use away and returns the user and
-// the number of plays. A number of many digits is left to multiply the block's finished tallies,
-// since it would slow down each sum inside.
-fn Splitter.join_user(edit self, block: Size) -> (Size, Nat)? {
-  if @summaries[block].users.size != 1 { return none }
+// A block's items are counted `plays` times in the tallies of `user`. Its uses are followed along
+// with those of `follower`.
+data Home { user: Size, plays: Nat, follower: Size }
 
-  number = @summaries[block].users.key_at(0)
-  if @uses.key_at(number).is_ramp() or @uses.value_at(number).bit_length() > 128 { return none }
+// A block whose plays are all alike is counted in its user. Any other is counted in the first block
+// that's used in the same ways, or in a multiple of them.
+fn Splitter.find_home(edit self, block: Size) -> Home {
+  numbers = @summaries[block].users.keys()
 
-  (@uses.key_at(number).user, try @take_copies(number))
+  // A count of many digits is left to multiply the finished tallies, since it slows each sum.
+  if numbers.is_empty() or @uses.value_at(numbers[0]).bit_length() > 128 {
+    return Home { user: block, plays: one, follower: block }
+  }
+
+  if numbers is [number] and not @uses.key_at(number).is_ramp() {
+    plays = @take_copies(number) else panic("a block is read before it's counted")
+    return Home { user: @uses.key_at(number).user, plays, follower: block }
+  }
+
+  var plays = Nat.zero()
+  for number in numbers { plays = plays.gcd(@uses.value_at(number)) }
+  for number in numbers {
+    edit copies = @uses.value_at(number)
+    copies = copies.div_rem(plays)?.quotient else panic("a use has a copy")
+  }
+
+  ways = numbers.map(number => (Use { ..@uses.key_at(number), body: 0 }, @uses.value_at(number)))
+  host = @hosts.get_or_insert(ways, block)
+  if host != block {
+    for number in numbers { _ = @take_copies(number) }
+  }
+
+  Home { user: host, plays, follower: host }
 }
 
 fn Point.apply(edit self, change: Change, columns: Map<Size, Size>) {
@@ -213,7 +237,7 @@ fn Splitter.note_starts(edit self, use: Use) {
 fn Splitter.add_all_uses(edit self, whole_test: Size) {
   var unfinished: List<Size> = [whole_test]
   while unfinished.last() is some(block) {
-    number = @summaries[block].uses.pop() else {
+    number = @summaries[block].uses.pop_back() else {
       _ = unfinished.pop()
       continue
     }
@@ -224,7 +248,7 @@ fn Splitter.add_all_uses(edit self, whole_test: Size) {
       @keep_or_hand_on(body)
     } else {
       unfinished.push(body)
-      @summaries[block].uses.push(number)
+      @summaries[block].uses.push_back(number)
     }
   }
 }

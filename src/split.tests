@@ -123,7 +123,8 @@ table Around | before: Str                  | after: Str {
 fn Around.of(self, statements: Str) -> Text { "{@before} {statements} {@after}" }
 
 // One way to play 60 days: in groups of some size, with something around each and around them all.
-data Round { days_in_group: GroupSize, group: Around, all: Around, is_backward: Bool }
+// If the level drifts, it rises after each group, so no two groups are played alike.
+data Round { days_in_group: GroupSize, group: Around, all: Around, is_backward: Bool, drifts: Bool }
 type GroupSize = Int where 1 <= it <= 6
 type Rounds = List<Round> where 2 <= it.size <= 3
 
@@ -131,7 +132,8 @@ fn Round.statements(self) -> Text {
   var days = List.filled_by(60, index => "run day{index + 1}")
   if @is_backward { days.reverse() }
 
-  @all.of(days.chunks(@days_in_group).map(group => @group.of(group.join("\n"))).join("\n"))
+  groups = days.chunks(@days_in_group).map(group => @group.of(group.join("\n")))
+  @all.of(groups.join(if @drifts { "\nadd level 1\n" } else { "\n" }))
 }
 
 test "a split keeps just a few tables, however its days are played again" (

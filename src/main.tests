@@ -1,5 +1,5 @@
 // These tests run the real main on a simulated machine.
-import server/scenarios { CommandResult, run_command }
+import server/scenarios { CommandResult, run_command, write_file }
 
 const aging: Str = embed "../examples/aging.seq"
 
@@ -546,6 +546,31 @@ test "a bad rate exits with 2 before the file is read, and a bad recording with 
 
     expect run_command("fold - --rate 60", input: "pattern,frames\nred,60\ngreen,1s\n")
       == refused("-:3: expected a whole number, but found \"1s\"")
+  })
+}
+
+fn cut_off_warning(place: Str) -> Text {
+  "panelseq: {place}: warning: this line has no line end, so the recording may be cut off\n"
+}
+
+test "a recording whose last line has no line end is folded with a warning" with scenarios {
+  with_tool(() => {
+    write_file("log.csv", "pattern,frames,brightness\nred,60,100\nred,60,10")
+    expect run_command("fold log.csv") == CommandResult {
+      stdout: "setting brightness 100\n\nshow red 60\nset brightness 10\nshow red 60\n",
+      stderr: cut_off_warning("log.csv:3"),
+    }
+
+    expect run_command("fold - --rate 60", input: "pattern,frames\r\nred,60\r\ngreen,6")
+      == CommandResult {
+        stdout: "rate 60\n\nshow red 1s\nshow green 100ms\n",
+        stderr: cut_off_warning("-:3"),
+      }
+
+    expect run_command("fold -", input: "pattern,frames")
+      == CommandResult { stderr: cut_off_warning("-:1") }
+    expect run_command("fold -", input: "pattern,frames,level\nred,60")
+      == refused("-:2: expected 3 cells, but found 2")
   })
 }
 

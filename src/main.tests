@@ -574,6 +574,40 @@ test "a recording whose last line has no line end is folded with a warning" with
   })
 }
 
+type Rows = List<(u8, i8)> where it.size <= 2
+
+// Wherever a recording is cut, nothing but its own whole rows is folded without a word.
+test "a cut recording is refused or warned of, unless the cut is after a line end" (
+  rows: Rows,
+  has_cr: Bool,
+  has_mark: Bool,
+  has_rate: Bool,
+) with scenarios {
+  var whole = "pattern,frames,level\n"
+    + rows.map(((frames, level)) => "grün,{Int(frames) + 1},{level}\n").join("")
+  if has_cr { whole = whole.replace("\n", "\r\n") }
+  if has_mark { whole = "\u{feff}{whole}" }
+
+  command = if has_rate { "fold - --rate 60" } else { "fold -" }
+  with_tool(() => {
+    for size in 0..=whole.size {
+      cut = whole.bytes[..size]
+      answer = run_command(command, input: cut)
+      place = "-:{cut.count(byte => byte == '\n') + 1}"
+      if cut.ends_with("\n") {
+        expect answer.exit_code == 0 and answer.stderr == ""
+      } else if answer.exit_code == 0 {
+        ended = run_command(command, input: concat([cut, "\n"]))
+        expect answer == CommandResult { stdout: ended.stdout, stderr: cut_off_warning(place) }
+      } else {
+        expect answer.exit_code == 1 and answer.stdout == "" and answer.stderr.lines().size == 1
+        expect answer.stderr.starts_with("panelseq: {place}: ")
+          and not answer.stderr.contains("cut off")
+      }
+    }
+  })
+}
+
 // Changes one byte of a valid file, or cuts the file off there.
 fn damaged(text: Str, position: u16, new_byte: u8?) -> List<u8> {
   var bytes = copy text.bytes

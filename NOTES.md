@@ -53,6 +53,9 @@
 - A sequence can't run itself, since it has to be finished above the line that runs it.
 - Recordings are CSV, with a row for each stretch of one pattern. `fold` refuses one that couldn't
   come back exactly.
+- The warning that a recording may be cut off is one line, with the file and line as in a refusal.
+  It comes before the sequence, so it's seen even if the reader stops early. A refused recording
+  gets only its refusal, and a sequence file gets no such warning.
 - `expand` writes a row for each `show`, and never merges rows. A recording has no rate or names of
   sequences, so a fold names no sequences, and has a rate only if `--rate` gives one.
 - `fold --rate` changes only the lengths and the lines above the statements. Each length is a whole

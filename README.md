@@ -188,6 +188,10 @@ byte-order mark. So `fold` refuses what couldn't come back, such as a blank line
 `007`. It finds a repeat from two passes, and a step from three. The result is short, but not always
 the shortest possible.
 
+If the last line has no line end, the recording may be cut off, as when `red,60,100` has become
+`red,60,10`. `fold` still prints its sequence and exits with 0, but warns of that on standard error.
+A cut just after a line end can't be noticed, since what's left is a whole recording.
+
 To read times instead of frame counts, give the recording's rate with `--rate R`, before or after
 FILE. R is written as in a `rate` statement, and goes on the first line, so `at` takes times too.
 
@@ -273,6 +277,7 @@ crash otherwise. That check is proved too. Which line a frame goes under is only
   percentages and order. It's compared with the model, or with plain arithmetic.
 - Reading the file and the command line, and handing each command's answer to the code that prints.
 - That a good file gets an answer, with no crash, and that `expand` comes to an end.
+- That `fold` warns of a missing line end. Generated recordings are cut at every byte.
 - That `fold` finds the loops, and always passes its check.
 - That `fold --rate` prints the rate as it was typed and each time that was worked out, and changes
   nothing else. Folds of generated recordings are compared with and without it.

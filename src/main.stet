@@ -167,6 +167,19 @@ fn read_rate(argument: Str) -> WrittenRate {
   WrittenRate { value, text: argument }
 }
 
+// A missing line end is the only sign that the last number or name may have lost its end.
+fn fold_file(file: cli.FileOrDash, rate: WrittenRate?) -> Text {
+  read_file(file, csv => {
+    folded = fold.fold(csv, rate)
+    if not csv.ends_with("\n") {
+      warning = "warning: this line has no line end, so the recording may be cut off"
+      Log.line(message_line("{file.text()}:{csv.count("\n") + 1}: {warning}"))
+    }
+
+    folded
+  })
+}
+
 fn run(command: Command) {
   match command {
     :length(file) => print(report.length(read_plan(file)))
@@ -178,14 +191,14 @@ fn run(command: Command) {
     :expand(file) => print_expansion(read_plan(file))
     :fold(file, notation) => {
       rate = notation.rate.map(argument => read_rate(argument))
-      print(read_file(file, csv => fold.fold(csv, rate)))
+      print(fold_file(file, rate))
     }
   }
 }
 
-fn report_error(exit_code: u8, message: Str) -> u8 {
-  io.report(exit_code, "panelseq: {system.unquoted_line(message)}")
-}
+fn message_line(message: Str) -> LogLine { "panelseq: {system.unquoted_line(message)}" }
+
+fn report_error(exit_code: u8, message: Str) -> u8 { io.report(exit_code, message_line(message)) }
 
 fn main() -> u8 {
   command = cli.read<Command>("panelseq", reject_repeats: true) catch e { return cli.report(e) }

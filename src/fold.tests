@@ -127,6 +127,17 @@ test "so does every mix of rows that do and don't follow two nested steps" {
   }
 }
 
+fn with_levels(levels: [Int]) -> Text {
+  "pattern,frames,level\n" + levels.map(level => "gray,60,{level}\n").join("")
+}
+
+// These rows also make three passes of five, but with two slopes, which no repeat can play.
+test "two identical passes are a repeat, even if they fit a shorter period too" {
+  later = [5, 6, 15, 0, 9, 10, 3].map(level => "  set level {level}\n  show gray 60\n")
+  expect fold(with_levels([12, 5, 6, 15, 0, 9, 10, 3, 12, 5, 6, 15, 0, 9, 10, 3]))
+    == "setting level 12\n\nrepeat 2 \{\n  show gray 60\n{later.join("")}}\n"
+}
+
 fn written(text: Str) -> WrittenRate {
   WrittenRate { value: timing.parse_rate(text) else panic("a bad rate in a test"), text }
 }

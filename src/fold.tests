@@ -1,3 +1,5 @@
+import big { Nat }
+import ./lookup
 import ./model { Hold }
 import ./recording
 import ./timing
@@ -136,6 +138,56 @@ test "two identical passes are a repeat, even if they fit a shorter period too" 
   later = [5, 6, 15, 0, 9, 10, 3].map(level => "  set level {level}\n  show gray 60\n")
   expect fold(with_levels([12, 5, 6, 15, 0, 9, 10, 3, 12, 5, 6, 15, 0, 9, 10, 3]))
     == "setting level 12\n\nrepeat 2 \{\n  show gray 60\n{later.join("")}}\n"
+}
+
+// Goes by the printed sequence alone, and tries every stretch of the rows that no repeat plays.
+fn expect_no_repeat_missed(levels: [Int]) {
+  plan = parser.parse(fold(with_levels(levels)))
+  var start = 0  // of the rows that have been outside any repeat, up to here
+  for end in 1..=levels.size {
+    state = lookup.state_at(plan, Nat.from_u64(u64(60 * (end - 1)))) else panic("a row is missing")
+    if state.passes.any(pass => pass.origin is :repeat(_)) { start = end }
+
+    for size in 1..=(end - start) / 2 {
+      expect levels[end - 2 * size..end - size] != levels[end - size..end]
+    }
+  }
+}
+
+// A rise and a fall, whose rows are taken at a stride, fit steps at many periods at once.
+test "no two identical stretches are left outside a repeat, however else their rows line up" {
+  size = each(2..=11)
+  for peak in 1..size {
+    for stride in 1..size {
+      for first in 0..size {
+        expect_no_repeat_missed(List.filled_by(2 * size, row => {
+          place = (first + row * stride) % size
+          min(place * (size - peak), (size - place) * peak)
+        }))
+      }
+    }
+  }
+}
+
+// Levels that differ by a multiple of the fingerprints' modulus have the same fingerprint.
+data Level { low: model.Count, moduli: model.Amount }
+data Stretch { levels: List<Level>, passes: model.Count, step: Level? }
+
+test "nor are they among other repeats and steps, or rows that only look alike" (
+  stretches: List<Stretch>,
+) {
+  var levels = List<Int>()
+  for stretch in stretches.first_items(5) {
+    for pass in 0..stretch.passes {
+      for level in stretch.levels.first_items(5) {
+        step = stretch.step else Level { low: 0, moduli: 0 }
+        moduli = (level.moduli + pass * step.moduli) % 4
+        levels.push(level.low + pass * step.low + moduli * ((1 << 61) - 1))
+      }
+    }
+  }
+
+  expect_no_repeat_missed(levels)
 }
 
 fn written(text: Str) -> WrittenRate {

@@ -140,18 +140,28 @@ test "two identical passes are a repeat, even if they fit a shorter period too" 
     == "setting level 12\n\nrepeat 2 \{\n  show gray 60\n{later.join("")}}\n"
 }
 
+test "so are three passes with a step" {
+  folded = fold(with_levels([2, 1, 0, 5, 4, 3, 2, 1, 3, 5, 4, 3, 2, 1, 6, 5, 4, 3]))
+  expect folded.lines()[2] == `repeat 3 step level from 0 by 3 {`
+}
+
 // Goes by the printed sequence alone, and tries every stretch of the rows that no repeat plays.
 fn expect_no_repeat_missed(levels: [Int]) {
   plan = parser.parse(fold(with_levels(levels)))
+  var missed = List<List<Int>>()
   var start = 0  // of the rows that have been outside any repeat, up to here
   for end in 1..=levels.size {
     state = lookup.state_at(plan, Nat.from_u64(u64(60 * (end - 1)))) else panic("a row is missing")
     if state.passes.any(pass => pass.origin is :repeat(_)) { start = end }
 
     for size in 1..=(end - start) / 2 {
-      expect levels[end - 2 * size..end - size] != levels[end - size..end]
+      if levels[end - 2 * size..end - size] == levels[end - size..end] {
+        missed.push(copy levels[end - size..end])
+      }
     }
   }
+
+  expect missed == []
 }
 
 // A rise and a fall, whose rows are taken at a stride, fit steps at many periods at once.

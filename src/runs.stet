@@ -15,17 +15,21 @@ pub data Run { start: Int, end: Int, period: Int, kind: Kind }
 
 pub fn Run.passes(self) -> Int { (@end - @start) / @period }
 
-// Returns each run that can't be made longer, with its shortest period.
+// Returns each run that can't be made longer, unless it only groups the passes of another. So the
+// same items may be a run at two periods, since a repeat may be able to play only one of them.
 pub fn find(items: [Fingerprint]) -> List<Run> {
   prefixes = Prefixes(items)
-  var found = Map<(Int, Int), Run>()
-  for period in 1..=items.size / 2 {
-    for kind in Kind.all {
-      prefixes.each_run(period, kind, run => { _ = found.get_or_insert((run.start, run.end), run) })
+  var found = Map<(Int, Int), List<Run>>()
+  for kind in Kind.all {
+    for period in 1..=items.size / 2 {
+      prefixes.each_run(period, kind, run => {
+        edit same_items = found.get_or_insert((run.start, run.end), [])
+        if not same_items.any(other => period % other.period == 0) { same_items.push(run) }
+      })
     }
   }
 
-  found.values()
+  found.values().join([])
 }
 
 // `sums[n]` is the fingerprint of the first n items, as the digits of a number in the base `base`.

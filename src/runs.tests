@@ -9,7 +9,10 @@ fn plain_runs(items: [Int]) -> Set<Run> {
         if at + lookahead < items.size and agrees_at(items, at, period, kind) { continue }
 
         end = at + lookahead
-        if at - start >= period and not found.any(run => run.start == start and run.end == end) {
+        if at - start >= period
+            and not found.any(
+              run => run.start == start and run.end == end and period % run.period == 0
+            ) {
           found.push(Run { start, end, period, kind })
         }
 
@@ -36,6 +39,14 @@ test "a run is found with its whole extent and its shortest period" {
   expect runs_in([10, 0, 20, 0, 30, 0, 7])
     == Set.of([Run { start: 0, end: 6, period: 2, kind: :stepping }])
   expect runs_in([]).is_empty()
+}
+
+test "the same items are a run at each period that isn't a multiple of another" {
+  expect runs_in([12, 5, 6, 15, 0, 9, 10, 3, 12, 5, 6, 15, 0, 9, 10, 3]) == Set.of([
+    Run { start: 0, end: 16, period: 5, kind: :stepping },
+    Run { start: 0, end: 16, period: 8, kind: :exact },
+    Run { start: 2, end: 14, period: 3, kind: :stepping },
+  ])
 }
 
 test "every list of eight items of three kinds has the runs that a plain search finds" {

@@ -185,7 +185,8 @@ $ panelseq fold examples/log.csv | panelseq expand - | cmp - examples/log.csv
 
 Expanding a fold gives back the same bytes, except that every line ends with LF and there's no
 byte-order mark. So `fold` refuses what couldn't come back, such as a blank line, a quoted cell or
-`007`. It finds a repeat from two passes, and a step from three. The result is short, but not always
+`007`. It finds a repeat from two passes, and a step from three. It never leaves a stretch of rows
+and an identical one just after it wholly outside any repeat. The result is short, but not always
 the shortest possible.
 
 If the last line has no line end, the recording may be cut off, as when `red,60,100` has become
@@ -278,7 +279,8 @@ crash otherwise. That check is proved too. Which line a frame goes under is only
 - Reading the file and the command line, and handing each command's answer to the code that prints.
 - That a good file gets an answer, with no crash, and that `expand` comes to an end.
 - That `fold` warns of a missing line end. Generated recordings are cut at every byte.
-- That `fold` finds the loops, and always passes its check.
+- That `fold` finds the loops, leaves no identical stretches outside a repeat, and always passes its
+  check. It searches by 61-bit fingerprints, so a log that's built against those could hide a loop.
 - That `fold --rate` prints the rate as it was typed and each time that was worked out, and changes
   nothing else. Folds of generated recordings are compared with and without it.
 - That `fold` stays quick on regular and noisy logs, on cycles that slip partway, and on wide logs.

@@ -145,6 +145,10 @@ test "so are three passes with a step" {
   expect folded.lines()[2] == `repeat 3 step level from 0 by 3 {`
 }
 
+test "two identical rows are a repeat, even before one with the same fingerprint" {
+  expect fold(with_levels([0, 0, (1 << 61) - 1])).lines()[2] == `repeat 2 { show gray 60 }`
+}
+
 // Goes by the printed sequence alone, and tries every stretch of the rows that no repeat plays.
 fn expect_no_repeat_missed(levels: [Int]) {
   plan = parser.parse(fold(with_levels(levels)))

@@ -17,11 +17,16 @@ pub fn Run.passes(self) -> Int { (@end - @start) / @period }
 
 // Returns each run that can't be made longer, unless it only groups the passes of another. So the
 // same items may be a run at two periods, since a repeat may be able to play only one of them.
-pub fn find(items: [Fingerprint]) -> List<Run> {
-  prefixes = Prefixes(items)
+//
+// Each item has a linear fingerprint, for finding steps. Some numbers always share one of those, so
+// it also has an identity, which alone decides what repeats exactly.
+pub fn find(identities: [Fingerprint], linear: [Fingerprint]) -> List<Run> {
   var found = Map<(Int, Int), List<Run>>()
+
+  // Exact runs come first, so that no step that's a false match can hide one.
   for kind in Kind.all {
-    for period in 1..=items.size / 2 {
+    prefixes = Prefixes(if kind is :exact { identities } else { linear })
+    for period in 1..=identities.size / 2 {
       prefixes.each_run(period, kind, run => {
         edit same_items = found.get_or_insert((run.start, run.end), [])
         if not same_items.any(other => period % other.period == 0) { same_items.push(run) }

@@ -31,7 +31,10 @@ fn agrees_at(items: [Int], at: Int, period: Int, kind: Kind) -> Bool {
   }
 }
 
-fn runs_in(items: [Int]) -> Set<Run> { Set.of(find(items.map(item => Fingerprint(item)))) }
+fn runs_in(items: [Int]) -> Set<Run> {
+  prints = items.map(item => Fingerprint(item))
+  Set.of(find(prints, prints))
+}
 
 test "a run is found with its whole extent and its shortest period" {
   expect runs_in([9, 1, 5, 1, 5, 1, 5, 1, 5, 1, 7])

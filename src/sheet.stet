@@ -19,6 +19,7 @@ pub type Sheet {
   pub readonly settings: [Text],
   pub readonly rows: [Row],
   pub readonly fingerprints: List<Fingerprint>,  // of each row, with which cells are relative
+  pub readonly identities: List<Fingerprint>,    // the same, but not linear in the values
   relative_cells: List<Bool>,                    // row by row
 }
 
@@ -28,6 +29,7 @@ pub fn Sheet.new(recording: Recording) -> Sheet {
     settings: recording.settings,
     rows: recording.rows,
     fingerprints: recording.rows.map(row => row_fingerprint(row, weights)),
+    identities: recording.rows.map(row => fingerprint.of_label(row.line())),
     relative_cells: List.filled(recording.rows.size * recording.settings.size, false),
   }
 }
@@ -132,6 +134,7 @@ pub fn Sheet.enter(edit self, passes: Loop) {
 
       @relative_cells[row * @settings.size + setting] = true
       @fingerprints[row] = fingerprint.add(@fingerprints[row], mark)
+      @identities[row] = fingerprint.add(@identities[row], mark)
     }
   }
 }

@@ -30,6 +30,10 @@ END
 round_trip 'x = (x * 48271 + 1) % 2147483647; print (int(x / 8) % 2 ? "red" : "rest") ",1," x % 2 ",0"'
 round_trip 'print "red,1," int(i * 0.6180339887) ",0"'
 
+# Each sixteen rows are two identical passes that also fit a shorter period, at a heat of their own.
+round_trip 'split("12 5 6 15 0 9 10 3", levels); print "red,1," levels[i % 8 + 1] "," int(i / 16) ^ 2 % 1000003'
+[ "$(grep -c '^repeat 2 {' folded.seq)" = 62500 ]
+
 # Every length up to a million frames comes back from a fold with a rate. At 60, a third are times.
 round_trip 'print "red," i + 1 ",0,0"'
 "$PROGRAM" fold log.csv --rate 60 > timed.seq

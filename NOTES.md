@@ -1,10 +1,5 @@
 # Notes
 
-## Open questions
-- **Is a frame count right for a length that's no whole number of milliseconds?** At rate 60, one
-  frame is 16.66… ms, which no unit gives as a whole number. Rounding would break rule 6, so
-  `fold --rate` leaves just that length in frames, as in `show red 1` beside `rest 2h`.
-
 ## Rules that must always hold
 1. The length of a test is exact to the frame, however long the test is.
 2. The state reported for a frame is the one that I'd reach by playing the test from its start.
@@ -60,6 +55,8 @@
   sequences, so a fold names no sequences, and has a rate only if `--rate` gives one.
 - `fold --rate` changes only the lengths and the lines above the statements. Each length is a whole
   number of the largest of `h`, `m`, `s` and `ms` that gives one, and never of days.
+- A length that's no whole number of milliseconds stays in frames, at 59.94 too, since rounding
+  would break rule 6.
 - `--rate` takes the number alone, with no quotes, spaces or comment around it.
 - One repeat steps a setting by one amount. Rows that step it by different amounts stay unfolded.
 - The memory figures in README.md are acceptable.

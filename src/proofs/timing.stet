@@ -11,10 +11,8 @@ proof fn read_within(frame: Nat, seconds: Fraction, rate: Rate) {
   claim frames_in(in_milliseconds(seconds), rate).whole.value() == frame.value()
 
   spec typed = in_milliseconds(seconds)
-  spec found = frames_in(typed, rate).whole.value()
   prove typed.numerator.value() * rate.numerator.value() == 1000 * time
   prove 1000 * rate.denominator.value() * typed.denominator.value() == 1000 * one_frame
-  prove found * one_frame <= time < (found + 1) * one_frame
 }
 
 proof fn digits_bound(number: Int, digits: Int) {

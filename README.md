@@ -225,8 +225,9 @@ that length stays in frames. One frame at rate 60 is 16.66… ms, and is still w
 - A split of 100,000 lines takes about 0.1 s. A block's lines are gone through again for each repeat
   or `run` that uses them differently, so 1,000 runs of a 65,536-level sweep take about 15 s if each
   starts at another level. Runs that play the same levels are counted together, in braces or not.
-- Such a split takes under 100 MB, plus about 1 KB for each block in the file. It can take several
-  hundred MB if dozens of large sequences are each played at dozens of different levels.
+- A split of that size by one setting takes 30 to 70 MB, plus 1 or 2 KB for each block in the file.
+  More tables wait in memory if many large sequences are each played at many different levels. For
+  60 sequences of 65,536 lines, at 30 levels each, that's 400 MB.
 - Ramps of a setting in `--by` are slow to split if they nest thousands deep. With two passes each,
   that's about 1 s at 2,000 deep, 20 to 35 s at 8,000, and three minutes at 16,000.
 - A split's work can double with each setting in `--by`, if a sequence starts with several values of
@@ -279,8 +280,8 @@ crash otherwise. That check is proved too. Which line a frame goes under is only
 - A split's values, the frames of each line, and that it's refused exactly when it has too many
   lines. Splits of generated sequences and windows are compared with the model, or with the
   expansion where sequences share others.
-- That a split's memory and steps stay small, however a plan's runs are wrapped and played again.
-  Generated plans are split under fixed limits.
+- That a split's memory and steps stay small when runs are put in blocks, or played again a few
+  times. Generated plans are split under fixed limits.
 - That a mistake is refused, and with the right line. Bad lines are put into generated files.
 - The wording of `length`, `at` and `patterns`, including the range of frames, clock times,
   percentages and order. It's compared with the model, or with plain arithmetic.

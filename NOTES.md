@@ -17,48 +17,40 @@
    frame or length, at every rate.
 
 ## Other rules
-- Frames count from 0, so frame N is what shows once N frames have passed.
-- Settings are whole numbers, without limits. So 3.3 V is written in millivolts, and nothing stops a
-  brightness from stepping past 100.
-- Nothing carries over between passes. Only a repeat's `step` makes one differ from another.
-- A `show` lasts at least one frame, and its time has to be a whole number of frames. `repeat 0` and
-  empty blocks are allowed, and play nothing.
-- A time given to `at`, `--from` or `--to` stands for the whole frames that have passed by then, so
-  it's the frame that's showing. It has one unit or is a clock time, so an hour and a half is
-  `1.5h`, `90m` or `1:30:00`. A clock time has no underscores, and sequence files don't take it.
-- A refusal prints nothing on standard output, so if any of its frames is refused, `at` prints none.
-- Shares are rounded, so they may not add up to 100%.
-- `patterns` lists the longest first, then by name, and leaves out a pattern that's never played.
-  Frames, shares, times and order go by the window alone.
-- A window's START and END become frames before they're compared with the length or each other. So a
-  time that's less than a frame past the end of the test means the end.
-- A split of more than 100,000 lines is refused. Only the lines that would be printed count, and
-  there's no limit without `--by`.
-- `patterns` and `fold` report a malformed option before they read the file. An option can't be
-  given twice, and spaces around a name in `--by` are part of the name.
-- A line of a sequence file ends with LF, CR LF or CR. A comment is refused if it goes on after any
-  other kind of line break, such as a form feed or U+2028, since that could hide a statement.
+### Sequence files
+- A line ends with LF, CR LF or CR. A comment is refused if it goes on after any other kind of line
+  break, such as a form feed or U+2028, since that could hide a statement.
 - A statement may go on over several lines, or past a semicolon. One that's unfinished is refused on
   the line where it breaks off. A word such as `rest` that begins a line or follows a semicolon
   always begins a statement, unless it's in quotes.
-- Names are case-sensitive, and can't hold a comma, a quote, a control character, a line break or a
-  mark that changes the direction of text.
-- Names match by their bytes. So `red` with a no-break or zero-width space after it is another name.
-- A setting may be called `pattern` or `frames`. `expand` and `--by` then have two such columns.
+- A name can't hold a comma, a quote, a control character, a line break or a mark that changes the
+  direction of text. Names match by their bytes, so case counts, and so does a no-break space, a
+  zero-width space or a space around a name in `--by`. A setting may be called `pattern` or
+  `frames`, and `expand` and `--by` then have two such columns.
+- A `show` lasts at least one frame, and its time has to be a whole number of frames. `repeat 0` and
+  empty blocks are allowed, and play nothing.
 - A sequence can't run itself, since it has to be finished above the line that runs it.
-- Recordings are CSV, with a row for each stretch of one pattern. `fold` refuses one that couldn't
-  come back exactly.
+
+### The command line
+- A refusal prints nothing on standard output, so if any of its frames is refused, `at` prints none.
+- `patterns` and `fold` report a malformed option before they read the file. An option can't be
+  given twice.
+- A time has one unit or is a clock time, so an hour and a half is `1.5h`, `90m` or `1:30:00`. A
+  clock time has no underscores.
+
+### The table of patterns
+- `patterns` lists the longest first, then by name, and leaves out a pattern that's never played.
+  Shares are rounded, so they may not add up to 100%.
+- A window's START and END become frames before they're compared with the length or each other. So a
+  time that's less than a frame past the end of the test means the end.
+- Only the lines that would be printed count toward a split's limit. Without `--by` there's no limit.
+
+### Recordings
+- `expand` writes a row for each `show`, and never merges rows.
+- A fold names no sequences. Each of its repeats steps a setting by one amount, so rows that step it
+  by different amounts stay unfolded.
+- A fold has a rate only if `--rate` gives one, as the number alone, with no quotes, spaces or
+  comment around it. That changes only the lengths and the lines above the statements.
 - The warning that a recording may be cut off is one line, with the file and line as in a refusal.
   It comes before the sequence, so it's seen even if the reader stops early. A refused recording
-  gets only its refusal, and a sequence file gets no such warning.
-- `expand` writes a row for each `show`, and never merges rows. A recording has no rate or names of
-  sequences, so a fold names no sequences, and has a rate only if `--rate` gives one.
-- `fold --rate` changes only the lengths and the lines above the statements. Each length is a whole
-  number of the largest of `h`, `m`, `s` and `ms` that gives one, and never of days.
-- A length that's no whole number of milliseconds stays in frames, at 59.94 too, since rounding
-  would break rule 6.
-- `--rate` takes the number alone, with no quotes, spaces or comment around it.
-- One repeat steps a setting by one amount. Rows that step it by different amounts stay unfolded.
-- The memory figures in README.md are acceptable.
-- I split by a handful of settings at most, so the waits that README.md gives for splits are
-  acceptable.
+  gets only its refusal, and a cut-off sequence file gets no warning.

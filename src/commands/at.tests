@@ -24,10 +24,42 @@ test "at prints the pattern, the settings and the passes" with scenarios {
   })
 }
 
+test "at counts lines that end with CR, and lists no pass for a plain block" with scenarios {
+  with_tool(() => {
+    input = """
+      setting heat 25 # degrees
+      sequence flash \{ add heat 1; show white 4 }
+      repeat 3 step heat by 15 \{
+        \{ run flash }
+        rest 1
+      }
+      show black 2
+
+      """
+    expect run_command("at - 13 14 15", input: input.replace("\n", "\r")) == printed("""
+      frame 13
+        pattern: white (frames 10 to 13)
+        heat: 56
+        in line 3: pass 3 of 3
+        in line 4: run flash
+      frame 14
+        pattern: rest (frames 14 to 14)
+        heat: 55
+        in line 3: pass 3 of 3
+      frame 15
+        pattern: black (frames 15 to 16)
+        heat: 25
+
+      """)
+  })
+}
+
 test "at prints nothing if any frame is wrong" with scenarios {
   with_tool(() => {
     expect run_command("at aging.seq 0 108000000")
       == refused("there's no frame 108000000: the test has 108000000 frames, counted from 0")
+    expect run_command("at - 0 150", input: "show white 100\nrest 50\n")
+      == refused("there's no frame 150: the test has 150 frames, counted from 0")
     expect run_command("at aging.seq 0 -1")
       == CommandResult { exit_code: 2, stderr: "panelseq: \"-1\" isn't a frame or a time\n" }
   })

@@ -25,6 +25,33 @@ test "fold prints a sequence that expand turns back into the recording" with sce
   })
 }
 
+test "fold finds a step within a step, around a row that follows neither" with scenarios {
+  with_tool(() => {
+    passes = [10, 110, 210].map(
+      level => "red,1,{level}\nred,1,{level + 2}\nred,1,{level + 4}\nrest,5,0\nblue,2,{level + 50}\n"
+    )
+    expect run_command("fold -", input: "pattern,frames,level\n{passes.join("")}") == printed("""
+      setting level 10
+
+      repeat 3 step level from 10 by 100 \{
+        repeat 3 step level by 2 \{ show red 1 }
+        \{ set level 0; rest 5 }
+        add level 50
+        show blue 2
+      }
+
+      """)
+  })
+}
+
+test "fold refuses a recording whose lines end with CR alone" with scenarios {
+  with_tool(() => {
+    write_file("log.csv", "pattern,frames,level\rred,60,7\rred,60,7\r")
+    expect run_command("fold log.csv")
+      == refused(`log.csv:1: expected a setting's name, but found "level\x0dred"`)
+  })
+}
+
 test "a fold with a rate has times, expands to the recording and lets at take a time"
     with scenarios {
   with_tool(() => {

@@ -18,6 +18,17 @@ test "patterns lists what's played, longest first and then by name" with scenari
   })
 }
 
+test "a share that's halfway between two hundredths goes to the even one" with scenarios {
+  with_tool(() => {
+    expect run_command("patterns -", input: "rest 1\nshow white 31\n") == printed("""
+      pattern  frames   share
+      white        31  96.88%
+      rest          1   3.12%
+
+      """)
+  })
+}
+
 test "frames, shares, times and order go by the window alone" with scenarios {
   with_tool(() => {
     input = `rate 59.94; repeat 10 { show white 100; show gray 30; rest 20 } show black 5`

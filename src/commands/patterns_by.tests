@@ -115,6 +115,31 @@ test "a split counts a sequence's runs, in braces or not" with scenarios {
   })
 }
 
+test "a split counts sequences that are used alike, and a block that's played over 2^128 times"
+    with scenarios {
+  with_tool(() => {
+    input = """
+      setting level 0
+      sequence sweep \{ repeat 2 step level by 1 \{ show gray 1 } }
+      sequence a \{ run sweep; rest 1 }
+      sequence b \{ run sweep; rest 2 }
+      run a; repeat 3 \{ run b }
+      add level 1
+      run a; repeat 3 \{ run b }
+      repeat 10_000_000_000_000_000_000_000_000_000_000_000_000_000 \{ run sweep; rest 1 }
+      """
+    expect run_command("patterns - --by level", input: input) == printed("""
+      pattern  level                                     frames   share
+      gray         0                                          4   0.00%
+      gray         1  10000000000000000000000000000000000000008  33.33%
+      gray         2  10000000000000000000000000000000000000004  33.33%
+      rest         0                                          7   0.00%
+      rest         1  10000000000000000000000000000000000000007  33.33%
+
+      """)
+  })
+}
+
 test "a split may be empty, and its settings may be called pattern or frames" with scenarios {
   with_tool(() => {
     input = "setting frames 3; setting pattern 4; rest 2"

@@ -1,23 +1,18 @@
-import big { Nat }
-import ./lookup
+import ./helpers { expanded, frame_of }
 import ./model { Hold }
 import ./recording
 import ./timing
 import ./tokens
 
-fn expanded(source: Str) -> Text {
-  var written = List<u8>()
-  expand.write_recording(parser.parse(source), line => written.extend(line))
-  written.utf8_lossy()
-}
+fn flattened(source: Str) -> Text { expanded(parser.parse(source)) }
 
 // Expects that a sequence, once it's flattened, folds back into these same lines.
 fn expect_recovered(lines: [Str]) {
   source = lines.join("\n") + "\n"
-  expect fold(expanded(source)) == source
+  expect fold(flattened(source)) == source
 }
 
-fn expect_round_trip(csv: Str) { expect expanded(fold(csv)) == csv }
+fn expect_round_trip(csv: Str) { expect flattened(fold(csv)) == csv }
 
 test "nested repeats are recovered" {
   expect_recovered([
@@ -92,7 +87,7 @@ test "any name is either refused or comes back" (name: Text) {
 }
 
 test "only a recording's line ends and byte-order mark don't come back" {
-  expect expanded(fold("\u{feff}pattern,frames\r\nred,1\nred,1\r\nred,1"))
+  expect flattened(fold("\u{feff}pattern,frames\r\nred,1\nred,1\r\nred,1"))
     == "pattern,frames\nred,1\nred,1\nred,1\n"
   expect fold("pattern,frames\nred,1\rred,1\n") fails tokens.Mistake { line: 2, .. }
 }
@@ -155,8 +150,8 @@ fn expect_no_repeat_missed(levels: [Int]) {
   var missed = List<List<Int>>()
   var start = 0  // of the rows that have been outside any repeat, up to here
   for end in 1..=levels.size {
-    state = lookup.state_at(plan, Nat.from_u64(u64(60 * (end - 1)))) else panic("a row is missing")
-    if state.passes.any(pass => pass.origin is :repeat(_)) { start = end }
+    frame = frame_of(plan, 60 * (end - 1))
+    if frame.passes.any(pass => pass.origin is :repeat(_)) { start = end }
 
     for size in 1..=(end - start) / 2 {
       if levels[end - 2 * size..end - size] == levels[end - size..end] {
@@ -222,7 +217,7 @@ test "a rate puts times in every kind of block, and leaves other numbers alone" 
     `}`,
   ]
   source = lines.join("\n") + "\n"
-  expect fold(expanded(source), written("60")) == source
+  expect fold(flattened(source), written("60")) == source
 }
 
 // The holds get lengths that no other number in the fold has, so that `replace` finds just those.

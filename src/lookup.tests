@@ -1,3 +1,4 @@
+import ./helpers { nat }
 import ./numbers
 import ./parser
 
@@ -12,7 +13,7 @@ fn shown(text: Str, frame: Str) -> Text {
 fn levels(statements: Str) -> Text {
   plan = parser.parse("setting level 50 {statements}")
   var all = List<Text>()
-  while state_at(plan, Nat.from_u64(u64(all.size))) is some(state) { all.push("{state.values[0]}") }
+  while state_at(plan, nat(all.size)) is some(state) { all.push("{state.values[0]}") }
 
   all.join(" ")
 }

@@ -1,4 +1,4 @@
-import ./lookup
+import ./helpers { frame_of, nat }
 import ./model { Statement }
 import ./parser
 import ./split as splitting
@@ -14,9 +14,7 @@ fn expect_states(statements: [Statement], line_end: LineEnd) {
   source = model.source(statements)
   plan = parser.parse(source.replace("\n", line_end.text))
   for index, expected in model.states(source, model.holds(statements)) {
-    frame = Nat.from_u64(u64(index))
-    found = lookup.state_at(plan, frame) else panic("frame {frame} is missing")
-    expect state(plan, frame, found) == expected
+    expect state(plan, nat(index), frame_of(plan, index)) == expected
   }
 }
 

@@ -1,5 +1,6 @@
 import tasks
 import ./expand
+import ./helpers { nat }
 import ./model { Statement }
 import ./parser
 import ./tally { TooManyLines }
@@ -15,7 +16,7 @@ fn expect_model(statements: [Statement], first: Int, trimmed: Int) {
   start = first % (frames.size + 1)
   end = frames.size - trimmed % (frames.size - start + 1)
   whole = parser.parse(model.source(statements))
-  plan = window.between(whole, Nat.from_u64(u64(start)), Nat.from_u64(u64(end)))
+  plan = window.between(whole, nat(start), nat(end))
   for knobs in model.splits {
     settings = knobs.map(knob => Size(Int(knob)))
     expected = model.split(frames[start..end], knobs)
@@ -62,7 +63,7 @@ test "two ramps that never show together give the sum of their lines, not the pr
   text = `setting a 0; setting b 0; repeat 500 step a by 1 { repeat 500 step b by 1 {`
     + ` { set a -1; rest 1 } { set b -1; rest 1 } } }`
   lines = by_settings(parser.parse(text), [0, 1])
-  expect lines.size == 1000 and lines.all(((_, frames)) => frames == Nat.from_u64(500))
+  expect lines.size == 1000 and lines.all(((_, frames)) => frames == nat(500))
 }
 
 test "2^60 ways to set settings to the values that they already have are one line" {
@@ -143,7 +144,7 @@ test "a split keeps just a few tables, however its days are played again" (
 ) {
   top = "{sweep} {numbered(60, "sequence dayN \{ {day.statements} }")}"
   whole = parser.parse("{top} {rounds.map(round => round.statements()).join("\n")}")
-  plan = window.between(whole, Nat.from_u64(skipped), whole.length())
+  plan = window.between(whole, nat(skipped), whole.length())
   expect lines_within(few_tables, plan) >= 1000
 }
 
@@ -173,7 +174,7 @@ test "a split of sequences that share others matches their expansion" (
   skipped: u8,
 ) {
   whole = parser.parse(with_shared_sequences(sequences))
-  start = Nat.from_u64(skipped).div_rem(whole.length())?.remainder else panic("s0 has a frame")
+  start = nat(skipped).div_rem(whole.length())?.remainder else panic("s0 has a frame")
   plan = window.between(whole, start, whole.length())
   var player = expand.Player(plan), expected = Map<Line, Nat>()
   while player.next() is some(row) {

@@ -1,8 +1,8 @@
+import ./helpers { nat }
+
 type Small = Int where -6 <= it <= 6
 type Positive = Int where 1 <= it <= 6
 data Entry { is_red: Bool, level: Small, heat: Small, frames: Positive }
-
-fn nat(number: Int) -> Nat { Nat.from_u64(u64(number)) }
 
 fn integers(numbers: [Int]) -> List<Integer> { numbers.map(number => Integer.from_int(number)) }
 

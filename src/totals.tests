@@ -1,3 +1,4 @@
+import ./helpers { nat }
 import ./parser
 
 test "a sequence that's run 2^100 times is counted without following each run" {
@@ -7,7 +8,7 @@ test "a sequence that's run 2^100 times is counted without following each run" {
   }
 
   totals = frames_by_pattern(parser.parse("{text} run s100; show red 1"))
-  runs = Nat.from_u64(2).pow(100)
+  runs = nat(2).pow(100)
   expect totals["rest"] == runs
-  expect totals["red"] == runs.mul(Nat.from_u64(3)).add(Nat.from_u64(1))
+  expect totals["red"] == runs.mul(nat(3)).add(nat(1))
 }

@@ -1,17 +1,14 @@
-import ./expand
-import ./lookup
+import ./helpers { expanded, frame_of, nat }
 import ./model { Hold, Statement }
 import ./parser
 
-fn of(plan: Plan, start: Int, end: Int) -> Plan {
-  between(plan, Nat.from_u64(u64(start)), Nat.from_u64(u64(end)))
-}
+fn of(plan: Plan, start: Int, end: Int) -> Plan { between(plan, nat(start), nat(end)) }
 
 fn expect_frames(plan: Plan, expected: [Hold]) {
-  expect plan.length() == Nat.from_u64(u64(expected.size))
-  for frame, hold in expected {
-    state = lookup.state_at(plan, Nat.from_u64(u64(frame))) else panic("frame {frame} is missing")
-    expect "{state.pattern} {state.values}" == "{hold.pattern} {[hold.level, hold.heat]}"
+  expect plan.length() == nat(expected.size)
+  for number, hold in expected {
+    frame = frame_of(plan, number)
+    expect "{frame.pattern} {frame.values}" == "{hold.pattern} {[hold.level, hold.heat]}"
   }
 }
 
@@ -35,11 +32,8 @@ test "so does a short window at each frame of every nesting" {
 
 test "a window is cut from more passes than could ever be unrolled" {
   plan = parser.parse(`setting n 0; repeat 1_000_000_000_000_000_000_000 step n by 7 { rest 3 }`)
-  start = Nat.from_u64(10).pow(21)
-  var written = List<u8>()
-  window = between(plan, start, start.add(Nat.from_u64(6)))
-  expand.write_recording(window, line => written.extend(line))
-  expect written.utf8_lossy() == """
+  start = nat(10).pow(21)
+  expect expanded(between(plan, start, start.add(nat(6)))) == """
     pattern,frames,n
     rest,2,2333333333333333333331
     rest,3,2333333333333333333338

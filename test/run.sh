@@ -1,13 +1,7 @@
 #!/bin/sh
 # Tries the built program, $PROGRAM, with real pipes and very deep nesting.
 set -eu
-
-expect_equal() {
-  [ "$1" = "$2" ] || { echo "expected '$2', but got '$1'"; exit 1; }
-}
-
-# Prints a line this many times.
-copies() { yes "$2" | head -n "$1"; }
+. "$(dirname "$0")/helpers.sh"
 
 # Any depth works, and each level's step ends with its block.
 {

@@ -2,13 +2,7 @@
 # Tries windows and splits with the built program, $PROGRAM, at the limit on lines and in very deep
 # nesting. Each run takes about a second at most, and would take hours if its work went by passes.
 set -eu
-
-expect_equal() {
-  [ "$1" = "$2" ] || { echo "expected '$2', but got '$1'"; exit 1; }
-}
-
-# Prints a line this many times.
-copies() { yes "$2" | head -n "$1"; }
+. "$(dirname "$0")/helpers.sh"
 
 patterns() { timeout 60 "$PROGRAM" patterns in.seq "$@" > out; }
 

@@ -96,7 +96,7 @@ test "whatever a sequence plays expands back from its fold" (statements: List<mo
   expect_round_trip(model.csv(model.holds(statements)))
 }
 
-test "so does every short recording of three levels" {
+test "every short recording of three levels expands back from its fold" {
   for code in 0..3.pow(7) {
     holds = List.filled_by(7, place => {
       Hold { pattern: "red", frames: 1, level: code / 3.pow(place) % 3, heat: place / 2 }
@@ -107,7 +107,7 @@ test "so does every short recording of three levels" {
 }
 
 // Each cell rises at its own rate in an inner and an outer loop, which often can't be written.
-test "so does every mix of rows that do and don't follow two nested steps" {
+test "every mix of rows that do and don't follow two nested steps expands back from its fold" {
   for code in 0..3.pow(4) {
     rates = List.filled_by(4, place => code / 3.pow(place) % 3)
     var holds = List<Hold>()
@@ -135,7 +135,7 @@ test "two identical passes are a repeat, even if they fit a shorter period too" 
     == "setting level 12\n\nrepeat 2 \{\n  show gray 60\n{later.join("")}}\n"
 }
 
-test "so are three passes with a step" {
+test "three passes with a step are a repeat, even if they fit a shorter period too" {
   folded = fold(with_levels([2, 1, 0, 5, 4, 3, 2, 1, 3, 5, 4, 3, 2, 1, 6, 5, 4, 3]))
   expect folded.lines()[2] == `repeat 3 step level from 0 by 3 {`
 }
@@ -182,7 +182,7 @@ test "no two identical stretches are left outside a repeat, however else their r
 data Level { low: model.Count, moduli: model.Amount }
 data Stretch { levels: List<Level>, passes: model.Count, step: Level? }
 
-test "nor are they among other repeats and steps, or rows that only look alike" (
+test "no identical stretches are missed among repeats, steps and equal linear fingerprints" (
   stretches: List<Stretch>,
 ) {
   var levels = List<Int>()
@@ -232,7 +232,7 @@ test "a rate changes only a fold's lengths" (statements: List<model.Statement>) 
   expect_only_lengths_change(model.holds(statements))
 }
 
-test "that's so however blocks nest" {
+test "a rate changes only a fold's lengths, however blocks nest" {
   for statements in model.nestings() { expect_only_lengths_change(model.holds(statements)) }
 }
 

@@ -25,7 +25,7 @@ test "all that's printed about a frame matches the model" (
   expect_states(statements, line_end)
 }
 
-test "so does every way to nest three kinds of block" {
+test "all that's printed about a frame matches the model, however blocks nest" {
   for statements in model.nestings() { expect_states(statements, :lf) }
 }
 

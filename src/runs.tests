@@ -59,14 +59,17 @@ test "every list of eight items of three kinds has the runs that a plain search 
   }
 }
 
-test "so does the Thue-Morse sequence, which has runs at every scale" {
+// It has runs at every scale.
+test "the Thue-Morse sequence has the runs that a plain search finds" {
   items = List.filled_by(300, index => Int(u64(index).count_ones()) % 2)
   expect runs_in(items) == plain_runs(items)
 }
 
 type Digit = Int where 0 <= it <= 2
 
-test "so do longer lists with repeats in them" (pieces: List<(List<Digit>, Digit, Digit)>) {
+test "longer lists with repeats in them have the runs that a plain search finds" (
+  pieces: List<(List<Digit>, Digit, Digit)>,
+) {
   var items = List<Int>()
   for (piece, extra_passes, step) in pieces.first_items(4) {
     for pass in 0..=extra_passes {

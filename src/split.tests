@@ -33,7 +33,7 @@ test "a split matches the model" (statements: List<Statement>, first: u16, trimm
   expect_model(statements, first, trimmed)
 }
 
-test "so does that of every nesting, whole and in a window" {
+test "a split of every nesting matches the model, whole and in a window" {
   for index, statements in model.nestings() {
     expect_model(statements, 0, 0)
     expect_model(statements, index % 11, index % 7)
@@ -217,7 +217,10 @@ test "runs that play the same levels are gone through once, whatever is around e
 }
 
 // A window's edge copies the block around the runs, so each of them is then played in two ways.
-test "that's so in any block that a window cuts" (around: Around, wrapper: Wrapper) {
+test "runs that play the same levels are counted together in any block that a window cuts" (
+  around: Around,
+  wrapper: Wrapper,
+) {
   line = "{wrapper.before} run sweep {wrapper.after}"
   whole = parser.parse("{sweep} setting cycle 0 {around.of(numbered(1000, line))}")
   expect lines_within(few_steps, window.between(whole, one, whole.length())) >= 1000

@@ -19,7 +19,7 @@ test "a window plays the model's frames" (statements: List<Statement>, first: u1
   expect_frames(of(parser.parse(model.source(statements)), start, end), frames[start..end])
 }
 
-test "so does a short window at each frame of every nesting" {
+test "a short window at each frame of every nesting plays the model's frames" {
   for statements in model.nestings() {
     plan = parser.parse(model.source(statements))
     frames = model.frames(model.holds(statements))

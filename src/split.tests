@@ -111,21 +111,36 @@ table Day  | statements: Str {
   own_ramp | `repeat 1000 step level by 1 { show gray N }`
 }
 
-// What's put around some statements.
-table Around | before: Str                  | after: Str {
-  nothing    | ""                           | ""
-  braces     | `{`                          | `}`
-  repeated   | `repeat 2 {`                 | `}`
-  raised     | `{ add level 1`              | `}`
-  fixed      | `{ set level 7`              | `}`
-  ramp       | `repeat 3 step level by 1 {` | `}`
+// What's put around some statements. None of these changes the levels that they play, except in the
+// same way for every N.
+table Wrapper | before: Str                  | after: Str {
+  nothing     | ""                           | ""
+  braces      | `{`                          | `}`
+  twice       | `repeat 2 {`                 | `}`
+  raised      | `{ add level 1`              | `}`
+  fixed       | `{ set level 7`              | `}`
+  ramp        | `repeat 3 step level by 1 {` | `}`
+  labeled     | `{ set cycle N`              | `}`
+  resting     | `{ rest N`                   | `}`
+  repeated    | `repeat N {`                 | `}`
+  counted     | `repeat 2 step cycle by N {` | `}`
 }
 
-fn Around.of(self, statements: Str) -> Text { "{@before} {statements} {@after}" }
+// These have no N for `numbered` to fill in.
+type PlainWrapper = Wrapper where not it.before.has('N')
+
+fn Wrapper.around(self, statements: Str) -> Text { "{@before} {statements} {@after}" }
 
 // One way to play 60 days: in groups of some size, with something around each and around them all.
 // If the level drifts, it rises after each group, so no two groups are played alike.
-data Round { days_in_group: GroupSize, group: Around, all: Around, is_backward: Bool, drifts: Bool }
+data Round {
+  days_in_group: GroupSize,
+  group: PlainWrapper,
+  all: PlainWrapper,
+  is_backward: Bool,
+  drifts: Bool,
+}
+
 type GroupSize = Int where 1 <= it <= 6
 type Rounds = List<Round> where 2 <= it.size <= 3
 
@@ -133,8 +148,8 @@ fn Round.statements(self) -> Text {
   var days = List.filled_by(60, index => "run day{index + 1}")
   if @is_backward { days.reverse() }
 
-  groups = days.chunks(@days_in_group).map(group => @group.of(group.join("\n")))
-  @all.of(groups.join(if @drifts { "\nadd level 1\n" } else { "\n" }))
+  groups = days.chunks(@days_in_group).map(group => @group.around(group.join("\n")))
+  @all.around(groups.join(if @drifts { "\nadd level 1\n" } else { "\n" }))
 }
 
 test "a split keeps just a few tables, however its days are played again" (
@@ -149,7 +164,12 @@ test "a split keeps just a few tables, however its days are played again" (
 }
 
 // In the model, a sequence is only run from one block. Here each may run any of those above it.
-type Part = show(model.Frames) | add(model.Amount) | set(model.Amount) | run(above: u8, Around)
+type Part =
+  | show(model.Frames)
+  | add(model.Amount)
+  | set(model.Amount)
+  | run(above: u8, PlainWrapper)
+
 type Parts = List<Part> where it.size <= 4
 type Sequences = List<Parts> where it.size <= 5
 
@@ -160,7 +180,7 @@ fn with_shared_sequences(sequences: Sequences) -> Text {
       :show(frames) => "show red {frames}"
       :add(amount) => "add level {amount}"
       :set(value) => "set level {value}"
-      :run(above, around) => around.of("run s{index - Int(above) % (index + 1)}")
+      :run(above, wrapper) => wrapper.around("run s{index - Int(above) % (index + 1)}")
     })
 
     text.add("sequence s{index + 1} \{ run s{index}; {statements.join("; ")} }\n")
@@ -188,17 +208,6 @@ test "a split of sequences that share others matches their expansion" (
   expect by_settings(plan, [0], expected.size - 1) fails TooManyLines {}
 }
 
-// None of these changes the levels that a run plays, except in the same way for every N.
-table Wrapper | before: Str                  | after: Str {
-  braces      | `{`                          | `}`
-  labeled     | `{ set cycle N`              | `}`
-  resting     | `{ rest N`                   | `}`
-  repeated    | `repeat N {`                 | `}`
-  counted     | `repeat 2 step cycle by N {` | `}`
-  raised      | `{ add level 1`              | `}`
-  fixed       | `{ set level 7`              | `}`
-}
-
 // A test counts this time in steps. It's too little to go through the sweep a thousand times.
 const few_steps = tasks.Limits { cpu: :total(50ms) }
 
@@ -209,7 +218,7 @@ test "runs that play the same levels are gone through once, whatever is around e
   is_named: Bool,
 ) {
   var line = "run sweep"
-  for wrapper in wrappers { line = "{wrapper.before} {line} {wrapper.after}" }
+  for wrapper in wrappers { line = wrapper.around(line) }
   if is_named { line = "sequence dayN \{ {line} } run dayN" }
 
   plan = parser.parse("{sweep} setting cycle 0 {numbered(1000, line)}")
@@ -218,10 +227,10 @@ test "runs that play the same levels are gone through once, whatever is around e
 
 // A window's edge copies the block around the runs, so each of them is then played in two ways.
 test "runs that play the same levels are counted together in any block that a window cuts" (
-  around: Around,
+  outer: PlainWrapper,
   wrapper: Wrapper,
 ) {
-  line = "{wrapper.before} run sweep {wrapper.after}"
-  whole = parser.parse("{sweep} setting cycle 0 {around.of(numbered(1000, line))}")
+  line = wrapper.around("run sweep")
+  whole = parser.parse("{sweep} setting cycle 0 {outer.around(numbered(1000, line))}")
   expect lines_within(few_steps, window.between(whole, one, whole.length())) >= 1000
 }

@@ -14,6 +14,6 @@ pub fn expanded(plan: Plan) -> Text {
 }
 
 // The test fails if the plan has no such frame.
-pub fn frame_of(plan: Plan, number: Int) -> lookup.State {
+pub fn frame_of(plan: Plan, number: Int) -> lookup.Frame {
   lookup.state_at(plan, nat(number)) else panic("frame {number} is missing")
 }

@@ -1,10 +1,11 @@
 // Finds what happens at a frame. It goes down through the blocks that hold the frame, and picks
 // each one's pass by dividing, so its work doesn't depend on how many passes there are.
 import big { Integer, Nat }
-import ./meaning { Frame, Show, as_numbers, play, unrolled }
+import ./meaning { Show, as_numbers, play, unrolled }
 import ./plan { Origin, Plan, frames_in }
 
-pub data State {
+// The state at a frame. Claims compare it with a `meaning.Frame`.
+pub data Frame {
   pattern: Text,
   values: List<Integer>,  // of each of the plan's settings
   frames_shown: Nat,      // by this `show`, before this frame
@@ -15,14 +16,14 @@ pub data State {
 // `index` counts from 0.
 pub data Pass { origin: Origin, index: Nat, count: Nat }
 
-pub spec fn as_frame(state: State) -> Frame {
+pub spec fn as_frame(frame: Frame) -> meaning.Frame {
   show = Show {
-    pattern: state.pattern,
-    frames: state.frames.value(),
-    values: as_numbers(state.values),
+    pattern: frame.pattern,
+    frames: frame.frames.value(),
+    values: as_numbers(frame.values),
   }
 
-  Frame { show, frames_shown: state.frames_shown.value(), passes: as_passes(state.passes) }
+  meaning.Frame { show, frames_shown: frame.frames_shown.value(), passes: as_passes(frame.passes) }
 }
 
 pub spec fn as_passes(passes: [Pass]) -> [meaning.Pass] {
@@ -34,27 +35,27 @@ pub spec fn as_passes(passes: [Pass]) -> [meaning.Pass] {
 }
 
 // Returns none if the test has ended by then. The first frame is 0.
-pub fn state_at(plan: Plan, frame: Nat) -> State? {
-  claim (result is not none) == (frame.value() < unrolled(plan).size)
-  claim if result is some(state) { as_frame(state) == unrolled(plan)[frame.value()] }
+pub fn state_at(plan: Plan, number: Nat) -> Frame? {
+  claim (result is not none) == (number.value() < unrolled(plan).size)
+  claim if result is some(frame) { as_frame(frame) == unrolled(plan)[number.value()] }
 
   claim terminates
 
-  if frame.compare(plan.length()) >= 0 { return none }
+  if number.compare(plan.length()) >= 0 { return none }
 
-  var block = plan.blocks.size - 1, offset = frame
+  var block = plan.blocks.size - 1, offset = number
   var values = plan.initial_values(), passes = List<Pass>()
   prove as_numbers(values) == meaning.first_values(plan)
   loop {
     invariant 0 <= block < plan.blocks.size
     invariant offset.value() < play(plan, block, 0, as_numbers(values), as_passes(passes)).size
     invariant play(plan, block, 0, as_numbers(values), as_passes(passes))[offset.value()]
-      == unrolled(plan)[frame.value()]
+      == unrolled(plan)[number.value()]
     decreases block
 
     index = skip_items(plan, block, passes, edit offset, edit values)
     match plan.blocks[block].items[index] {
-      :show(pattern, frames) => return State {
+      :show(pattern, frames) => return Frame {
         pattern,
         values,
         frames_shown: offset,

@@ -20,13 +20,14 @@ import ./window
 
 // Answers questions about a display panel's test sequence. A FILE of - is standard input.
 type Command =
-  | length(file: cli.FileOrDash)              // print the total length
-  | at(file: cli.FileOrDash, frames: Frames)  // print the state at each frame or time
-  | patterns(file: cli.FileOrDash, Scope)     // print the time spent on each pattern
-  | expand(file: cli.FileOrDash)              // unroll a sequence into a CSV recording
-  | fold(file: cli.FileOrDash, Notation)      // turn a CSV recording into nested repeats
+  | length(file: cli.FileOrDash)                 // print the total length
+  | at(file: cli.FileOrDash, frames: Positions)  // print the state at each frame or time
+  | patterns(file: cli.FileOrDash, Scope)        // print the time spent on each pattern
+  | expand(file: cli.FileOrDash)                 // unroll a sequence into a CSV recording
+  | fold(file: cli.FileOrDash, Notation)         // turn a CSV recording into nested repeats
 
-type Frames = List<Text> where it.size > 0
+// Frames or times, as they were typed.
+type Positions = List<Text> where it.size > 0
 
 data Scope {
   from: Text?,  // start at this frame or time, such as 600, 1.5h or 312:47:15
@@ -86,17 +87,17 @@ fn read_position(argument: Str) -> Span {
 }
 
 // A time that's partway through a frame means that frame.
-fn frame_at(plan: Plan, position: Span) -> Nat {
+fn frame_number(plan: Plan, position: Span) -> Nat {
   position.frame_count(plan.rate)?.whole
     else fail Failure.refused("a time needs a rate in the file")
 }
 
 fn describe_frame(plan: Plan, argument: Str) -> Text {
-  frame = frame_at(plan, read_position(argument))
-  state = lookup.state_at(plan, frame) else fail Failure.refused(
-    "there's no frame {frame}: the test has {plan.length()} frames, counted from 0"
+  number = frame_number(plan, read_position(argument))
+  frame = lookup.state_at(plan, number) else fail Failure.refused(
+    "there's no frame {number}: the test has {plan.length()} frames, counted from 0"
   )
-  report.state(plan, frame, state)
+  report.state(plan, number, frame)
 }
 
 fn cut_window(take plan: Plan, start: Nat, end: Nat) -> Plan {
@@ -149,8 +150,8 @@ fn describe_patterns(file: cli.FileOrDash, scope: Scope) -> Text {
   by = scope.by.map(argument => read_names(argument))
 
   whole = read_plan(file)
-  start = if from is some(position) { frame_at(whole, position) } else { Nat.zero() }
-  end = if to is some(position) { frame_at(whole, position) } else { whole.length() }
+  start = if from is some(position) { frame_number(whole, position) } else { Nat.zero() }
+  end = if to is some(position) { frame_number(whole, position) } else { whole.length() }
   plan = cut_window(whole, start, end)
 
   names = by else return report.patterns(plan, totals.frames_by_pattern(plan))

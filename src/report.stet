@@ -1,7 +1,7 @@
 // Words the answers that the command prints.
 import big { Integer, Nat }
 import unicode
-import ./lookup { Pass, State }
+import ./lookup { Frame, Pass }
 import ./plan { Plan }
 import ./tally { Line }
 import ./timing
@@ -12,13 +12,13 @@ fn time_note(plan: Plan, frames: Nat) -> Text {
   if plan.rate is some(rate) { " ({timing.clock_time(frames, rate)})" } else { "" }
 }
 
-pub fn state(plan: Plan, frame: Nat, state: State) -> Text {
-  first = frame.to_integer().sub(state.frames_shown.to_integer())
-  last = first.add(state.frames.to_integer()).sub_int(1)
-  var text = "frame {frame}{time_note(plan, frame)}\n"
-  text.add("  pattern: {state.pattern} (frames {first} to {last})\n")
-  for index, setting in plan.settings { text.add("  {setting.name}: {state.values[index]}\n") }
-  for pass in state.passes { text.add(pass_line(pass)) }
+pub fn state(plan: Plan, number: Nat, frame: Frame) -> Text {
+  first = number.to_integer().sub(frame.frames_shown.to_integer())
+  last = first.add(frame.frames.to_integer()).sub_int(1)
+  var text = "frame {number}{time_note(plan, number)}\n"
+  text.add("  pattern: {frame.pattern} (frames {first} to {last})\n")
+  for index, setting in plan.settings { text.add("  {setting.name}: {frame.values[index]}\n") }
+  for pass in frame.passes { text.add(pass_line(pass)) }
 
   text
 }

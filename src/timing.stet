@@ -90,11 +90,11 @@ pub fn Span.frame_count(self, rate: Rate?) -> FrameCount? {
 
   match self {
     :frames(whole) => FrameCount { whole, is_exact: true }
-    :milliseconds(time) => frames_in(time, try rate)
+    :milliseconds(time) => count_frames(time, try rate)
   }
 }
 
-fn frames_in(milliseconds: Fraction, rate: Rate) -> FrameCount {
+fn count_frames(milliseconds: Fraction, rate: Rate) -> FrameCount {
   claim is_count_of(result, milliseconds, rate)
 
   divisor = times(milliseconds.denominator.mul(rate.denominator), 1000)
@@ -169,7 +169,7 @@ pub fn clock_time(frames: Nat, rate: Rate) -> Text {
 // The denominator is a power of ten, with a zero for each decimal that's printed.
 fn printed_seconds(frames: Nat, rate: Rate) -> Fraction {
   // Typed back in, the time means these same frames.
-  claim frames_in(in_milliseconds(result), rate).whole.value() == frames.value() by {
+  claim count_frames(in_milliseconds(result), rate).whole.value() == frames.value() by {
     read_within(frames, result, rate)
   }
 

@@ -8,7 +8,7 @@ proof fn read_within(frame: Nat, seconds: Fraction, rate: Rate) {
 
   require frame.value() * one_frame <= time < (frame.value() + 1) * one_frame
 
-  claim frames_in(in_milliseconds(seconds), rate).whole.value() == frame.value()
+  claim count_frames(in_milliseconds(seconds), rate).whole.value() == frame.value()
 
   spec typed = in_milliseconds(seconds)
   prove typed.numerator.value() * rate.numerator.value() == 1000 * time

@@ -1,6 +1,6 @@
 // Cuts a window out of a test. The result is a plan too, so whatever reports on a whole test can
 // report on a window. Only the blocks that hold one of its two edges are rewritten.
-part proofs/window
+part proofs/window, proofs/window_path, proofs/window_states
 
 import big { Nat }
 import ./meaning { State, after_own_changes, first_values, states, unrolled }
@@ -126,7 +126,7 @@ fn skip_items(plan: Plan, block: Size, edit offset: Nat) -> Size {
 
   spec items = plan.blocks[block].items
   claim result < items.size and offset.value() < frames_in(plan.blocks, items[result])
-  claim length_of(plan, items[..result]) + offset.value() == (old offset).value()
+  claim total_length(plan, items[..result]) + offset.value() == (old offset).value()
 
   for index, item in plan.blocks[block].items {
     offset = offset.checked_sub(plan.length_of(item)) else return index

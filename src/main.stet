@@ -10,6 +10,7 @@ import ./meaning
 import ./outline { WrittenRate }
 import ./parser
 import ./plan { Plan }
+import ./recording
 import ./report
 import ./split
 import ./tally
@@ -52,7 +53,11 @@ type Failure = refused(Text) | bad_argument(Text) | read_failed(Text) | write_fa
 // Passes a file's text to `convert`, and adds the file's name to any mistake that it finds.
 fn read_file<T: Owned>(file: cli.FileOrDash, convert: fn(Str) -> T fails Mistake) -> T {
   bytes = io.reader_or_stdin(file.path()).read_all() catch e { fail Failure.read_failed("{e}") }
-  convert(decode(bytes)) catch e { fail Failure.refused("{file.text()}:{e.line}: {e.message}") }
+  convert(decode(bytes)) catch e { fail Failure.refused(at_line(file, e.line, e.message)) }
+}
+
+fn at_line(file: cli.FileOrDash, line: Int, message: Str) -> Text {
+  "{file.text()}:{line}: {message}"
 }
 
 // Spreadsheets and some editors begin a file with a byte-order mark, which is dropped.
@@ -168,17 +173,15 @@ fn read_rate(argument: Str) -> WrittenRate {
   WrittenRate { value, text: argument }
 }
 
-// A missing line end is the only sign that the last number or name may have lost its end.
 fn fold_file(file: cli.FileOrDash, rate: WrittenRate?) -> Text {
-  read_file(file, csv => {
-    folded = fold.fold(csv, rate)
-    if not csv.ends_with("\n") {
-      warning = "warning: this line has no line end, so the recording may be cut off"
-      Log.line(message_line("{file.text()}:{csv.count("\n") + 1}: {warning}"))
-    }
+  (folded, unended_line) =
+    read_file(file, csv => (fold.fold(csv, rate), recording.unended_line(csv)))
+  if unended_line is some(line) {
+    warning = "warning: this line has no line end, so the recording may be cut off"
+    Log.line(message_line(at_line(file, line, warning)))
+  }
 
-    folded
-  })
+  folded
 }
 
 fn run(command: Command) {

@@ -85,6 +85,12 @@ pub fn parse(text: Str) -> Recording {
   Recording { settings, rows }
 }
 
+// Returns the number of the last line, if it has no line end. That's the only sign that its last
+// number or name may have been cut off.
+pub fn unended_line(text: Str) -> Int? {
+  if text.ends_with("\n") { none } else { text.count("\n") + 1 }
+}
+
 fn parse_header(text: Str) -> List<Text> {
   claim if succeeds { csv_header(result) == text.bytes + ['\n'] }
 

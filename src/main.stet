@@ -16,7 +16,6 @@ import ./split
 import ./tally
 import ./timing { Span }
 import ./tokens { Mistake }
-import ./totals
 import ./window
 
 // Answers questions about a display panel's test sequence. A FILE of - is standard input.
@@ -149,22 +148,25 @@ fn find_settings(plan: Plan, names: [Text]) -> List<Size> {
   )
 }
 
+fn break_down(plan: Plan, names: [Text]) -> split.Breakdown {
+  if names.is_empty() { return split.unsplit(plan) }
+
+  split.by_settings(plan, find_settings(plan, names)) catch tally.TooManyLines(_) {
+    fail Failure.refused("too many lines: the split has more than {split.max_lines.with_commas()}")
+  }
+}
+
 fn describe_patterns(file: cli.FileOrDash, scope: Scope) -> Text {
   from = scope.from.map(argument => read_position(argument))
   to = scope.to.map(argument => read_position(argument))
-  by = scope.by.map(argument => read_names(argument))
+  names = scope.by.map(argument => read_names(argument)) else []
 
   whole = read_plan(file)
   start = if from is some(position) { frame_number(whole, position) } else { Nat.zero() }
   end = if to is some(position) { frame_number(whole, position) } else { whole.length() }
   plan = cut_window(whole, start, end)
 
-  names = by else return report.patterns(plan, totals.frames_by_pattern(plan))
-  lines = split.by_settings(plan, find_settings(plan, names)) catch tally.TooManyLines(_) {
-    fail Failure.refused("too many lines: the split has more than {split.max_lines.with_commas()}")
-  }
-
-  report.split(plan, totals.frames_by_pattern(plan), names, lines)
+  report.patterns(plan, names, break_down(plan, names))
 }
 
 fn read_rate(argument: Str) -> WrittenRate {

@@ -3,7 +3,7 @@ import big { Integer, Nat }
 import unicode
 import ./lookup { Frame, Pass }
 import ./plan { Plan }
-import ./tally { Line }
+import ./split { Breakdown }
 import ./timing
 
 pub fn length(plan: Plan) -> Text { "{plan.length()} frames{time_note(plan, plan.length())}\n" }
@@ -32,22 +32,18 @@ fn pass_line(pass: Pass) -> Text {
   }
 }
 
-// Lists the patterns that are played, with the longest first.
-pub fn patterns(plan: Plan, totals: Map<Text, Nat>) -> Text {
-  var rows: List<List<Text>> = [heading(plan, [])]
-  for entry in longest_first(totals) { rows.push(row(plan, entry.key, [], entry.value)) }
-
-  aligned(rows)
-}
-
-// Lists the patterns in the same order, with a line for each combination of these settings' values.
-pub fn split(plan: Plan, totals: Map<Text, Nat>, names: [Text], lines: [(Line, Nat)]) -> Text {
-  var by_pattern = lines.group_by(((line, _)) => line.pattern)
+// Lists the patterns that are played, with the longest first. Each has a line for every combination
+// of the named settings' values, or just its total if it isn't split.
+pub fn patterns(plan: Plan, names: [Text], breakdown: Breakdown) -> Text {
+  var by_pattern = breakdown.lines.group_by(((line, _)) => line.pattern)
   var rows: List<List<Text>> = [heading(plan, names)]
-  for entry in longest_first(totals) {
-    edit own = by_pattern[entry.key]
-    own.sort_with((a, b) => is_lower(a.0.values, b.0.values))
-    for (line, frames) in own { rows.push(row(plan, line.pattern, line.values, frames)) }
+  for total in longest_first(breakdown.totals) {
+    if edit by_pattern.get(total.key) is some(lines) {
+      lines.sort_with((a, b) => is_lower(a.0.values, b.0.values))
+      for (line, frames) in lines { rows.push(row(plan, line.pattern, line.values, frames)) }
+    } else {
+      rows.push(row(plan, total.key, [], total.value))
+    }
   }
 
   aligned(rows)

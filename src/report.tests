@@ -1,8 +1,6 @@
 import ./helpers { frame_of, nat }
 import ./model { Statement }
 import ./parser
-import ./split as splitting
-import ./totals
 
 table LineEnd | text: Str {
   lf          | "\n"
@@ -36,7 +34,7 @@ test "each line of the patterns matches the model" (statements: List<Statement>)
     holds.group_by(hold => hold.pattern).map((name, own) => (own.sum(hold => hold.frames), name))
 
   plan = parser.parse(model.source(statements))
-  lines = patterns(plan, totals.frames_by_pattern(plan)).lines()
+  lines = patterns(plan, [], split.unsplit(plan)).lines()
   expect length(plan) == "{whole} frames\n" and lines.size == played.size + 1
   for index, (frames, name) in played.sorted_by(((frames, name)) => (-frames, name[..])) {
     share = frames.mul_div(10_000, whole, :half_even) else panic("it's at most 10,000")
@@ -55,9 +53,9 @@ test "each line of a split matches the model, and is in order" (statements: List
       (-pattern_frames, name, values, frames)
     })
 
-    found = splitting.by_settings(plan, knobs.map(knob => Size(Int(knob))))
+    found = split.by_settings(plan, knobs.map(knob => Size(Int(knob))))
     names = knobs.map(knob => Text(knob.name))
-    lines = split(plan, totals.frames_by_pattern(plan), names, found).lines()
+    lines = patterns(plan, names, found).lines()
     expect lines.size == expected.size + 1
     for index, (_, name, values, frames) in expected.sorted() {
       share = frames.mul_div(10_000, whole, :half_even) else panic("it's at most 10,000")

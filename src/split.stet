@@ -50,21 +50,28 @@ type Splitter {
   lines: Lines,
 }
 
-// Returns each line that's played, with its frames, in no particular order. Fails if there are more
-// than `limit`. No setting may be given twice.
-pub fn by_settings(plan: Plan, settings: [Size], limit: Size = max_lines) -> List<(Line, Nat)> {
+// What the table of patterns shows: each pattern's total, and the lines that it's split into, with
+// their frames, in no particular order.
+pub data Breakdown { totals: Map<Text, Nat>, lines: List<(Line, Nat)> }
+
+pub fn unsplit(plan: Plan) -> Breakdown {
+  Breakdown { totals: totals.frames_by_pattern(plan), lines: [] }
+}
+
+// Fails if more than `limit` lines are played. No setting may be given twice.
+pub fn by_settings(plan: Plan, settings: [Size], limit: Size = max_lines) -> Breakdown {
   claim if succeeds {
     every pattern: Text {
-      frames_of(result, pattern) == unrolled(plan).count(frame => frame.show.pattern == pattern)
+      frames_of(result.lines, pattern)
+        == unrolled(plan).count(frame => frame.show.pattern == pattern)
     }
   }
 
   lines = find_lines(plan, settings, limit)
-  if not adds_up(lines, totals.frames_by_pattern(plan)) {
-    panic("a split loses no frame, and counts none twice")
-  }
+  by_pattern = totals.frames_by_pattern(plan)
+  if not adds_up(lines, by_pattern) { panic("a split loses no frame, and counts none twice") }
 
-  lines
+  Breakdown { totals: by_pattern, lines }
 }
 
 pub spec fn frames_of(lines: [(Line, Nat)], pattern: Text) -> Int {

@@ -20,7 +20,7 @@ fn expect_model(statements: [Statement], first: Int, trimmed: Int) {
   for knobs in model.splits {
     settings = knobs.map(knob => Size(Int(knob)))
     expected = model.split(frames[start..end], knobs)
-    expect worded(by_settings(plan, settings, expected.size))
+    expect worded(by_settings(plan, settings, expected.size).lines)
       == expected.map(((pattern, values), count) => "{pattern} {values} {count}").sorted()
     if not expected.is_empty() {
       expect by_settings(plan, settings, expected.size - 1) fails TooManyLines {}
@@ -41,7 +41,7 @@ test "a split of every nesting matches the model, whole and in a window" {
 }
 
 fn lines_of(text: Str, settings: [Size]) -> List<Text> {
-  worded(by_settings(parser.parse(text), settings))
+  worded(by_settings(parser.parse(text), settings).lines)
 }
 
 const many = "1000000000000000000000"
@@ -62,7 +62,7 @@ test "an enormous ramp is fine if its values don't reach the table" {
 test "two ramps that never show together give the sum of their lines, not the product" {
   text = `setting a 0; setting b 0; repeat 500 step a by 1 { repeat 500 step b by 1 {`
     + ` { set a -1; rest 1 } { set b -1; rest 1 } } }`
-  lines = by_settings(parser.parse(text), [0, 1])
+  lines = by_settings(parser.parse(text), [0, 1]).lines
   expect lines.size == 1000 and lines.all(((_, frames)) => frames == nat(500))
 }
 
@@ -92,7 +92,7 @@ const sweep = "setting level 0; sequence sweep \{ repeat 1000 step level by 1 \{
 
 // Counts the lines of a split by level. The test fails if that goes over the limits.
 fn lines_within(limits: tasks.Limits, plan: Plan) -> Int {
-  tasks.isolated(limits: limits, () => by_settings(plan, [0], limit: 1500).size)
+  tasks.isolated(limits: limits, () => by_settings(plan, [0], limit: 1500).lines.size)
 }
 
 // That's room for about 30 tables of the sweep.
@@ -204,7 +204,7 @@ test "a split of sequences that share others matches their expansion" (
   }
 
   // The limit decides which tallies are large.
-  expect Map.of_pairs(by_settings(plan, [0], each(expected.size, max_lines))) == expected
+  expect Map.of_pairs(by_settings(plan, [0], each(expected.size, max_lines)).lines) == expected
   expect by_settings(plan, [0], expected.size - 1) fails TooManyLines {}
 }
 

@@ -1,7 +1,7 @@
-// Fingerprints, for comparing long stretches of a recording in constant time.
+// Fingerprints, for comparing long stretches of a recording in constant time. Different things can
+// have the same fingerprint, so a match has to be confirmed.
 //
-// They're linear: if three stretches hold numbers that rise in equal steps, so do their
-// fingerprints. The modulus is a prime, since with 2^64 some regular sequences always collide.
+// They're numbers modulo a prime, since with 2^64 some regular sequences always collide.
 import big { Integer }
 import fnv
 import splitmix
@@ -9,6 +9,21 @@ import splitmix
 const prime: u64 = (1 << 61) - 1
 
 pub type Fingerprint = u64 where it < prime
+
+// The two fingerprints of a row.
+pub data Fingerprints {
+  // For finding steps. If the values of some rows rise in equal steps, so do these. So they're
+  // always the same for values that differ by a multiple of the prime.
+  linear: Fingerprint,
+  // For finding exact repeats. These have no such pattern, though two may still collide.
+  scrambled: Fingerprint,
+}
+
+// Sets a row apart, in both fingerprints, from the same row without this mark.
+pub fn Fingerprints.add_mark(edit self, mark: Fingerprint) {
+  @linear = add(@linear, mark)
+  @scrambled = add(@scrambled, mark)
+}
 
 pub fn add(a: Fingerprint, b: Fingerprint) -> Fingerprint { reduce(a + b) }
 
@@ -24,6 +39,7 @@ fn reduce(sum: u64) -> Fingerprint {
   if sum >= prime { sum - prime } else { sum }
 }
 
+// This is linear: the fingerprint of a sum is the sum of the fingerprints.
 pub fn of_number(number: Integer) -> Fingerprint {
   var print: Fingerprint = 0
   for limb in reverse number.magnitude.limbs {
@@ -33,7 +49,7 @@ pub fn of_number(number: Integer) -> Fingerprint {
   if number.negative { subtract(0, print) } else { print }
 }
 
-// Unlike those of numbers, these have no relation to each other.
+// This is scrambled: the fingerprints of similar labels have no relation to each other.
 pub fn of_label(label: Str) -> Fingerprint { splitmix.mix(fnv.hash_64(label)) % prime }
 
 test "multiplying agrees with wide arithmetic" (a: Fingerprint, b: Fingerprint) {

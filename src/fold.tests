@@ -55,7 +55,7 @@ test "odd recordings expand to what they were" {
       "pattern,frames\n",
       "pattern,frames,level\n",
       "pattern,frames,from,by,step,\{ #\n},1,1,1,1,1\n},1,2,2,2,2\n},1,3,3,3,3\n rest,1,3,3,3,3\n",
-      // These values differ by the fingerprints' modulus, so the rows look alike.
+      // These values differ by multiples of 2^61 - 1, so the rows' linear fingerprints are equal.
       "pattern,frames,n\na,1,0\na,1,2305843009213693951\na,1,0\na,1,0\na,1,4611686018427387902\n",
     )
   )
@@ -140,7 +140,7 @@ test "three passes with a step are a repeat, even if they fit a shorter period t
   expect folded.lines()[2] == `repeat 3 step level from 0 by 3 {`
 }
 
-test "two identical rows are a repeat, even before one with the same fingerprint" {
+test "two identical rows are a repeat, even before one with the same linear fingerprint" {
   expect fold(with_levels([0, 0, (1 << 61) - 1])).lines()[2] == `repeat 2 { show gray 60 }`
 }
 
@@ -178,7 +178,7 @@ test "no two identical stretches are left outside a repeat, however else their r
   }
 }
 
-// Levels that differ by a multiple of the fingerprints' modulus have the same fingerprint.
+// Levels that differ by a multiple of the fingerprints' modulus have the same linear fingerprint.
 data Level { low: model.Count, moduli: model.Amount }
 data Stretch { levels: List<Level>, passes: model.Count, step: Level? }
 

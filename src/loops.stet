@@ -12,7 +12,7 @@ type Taken = SortedMap<Int, Int>
 
 // Returns loops that don't overlap, in order.
 pub fn choose(sheet: Sheet, start: Int, end: Int) -> List<Loop> {
-  found = runs.find(sheet.identities[start..end], sheet.fingerprints[start..end])
+  found = runs.find(sheet.fingerprints[start..end])
   crossings = count_crossings(found, end - start)
   var waiting = Heap<Run>(), chosen = List<Loop>(), taken = Taken()
   for run in found { waiting.push(run, is_better) }

@@ -1,6 +1,6 @@
 // Finds the stretches of a list that repeat, in about n log n steps. It only sees fingerprints, so
 // what it finds has to be confirmed against the rows.
-import ./fingerprint { Fingerprint, add, multiply, subtract }
+import ./fingerprint { Fingerprint, Fingerprints, add, multiply, subtract }
 
 // In an exact run, each item equals the one a period before it. In a stepping run, it differs from
 // that one by as much as that one did from the one before. Any two passes would do that, so it
@@ -10,6 +10,13 @@ pub table Kind | fewest_passes: Int {
   stepping     | 3
 }
 
+fn Kind.fingerprint_of(self, item: Fingerprints) -> Fingerprint {
+  match self {
+    :exact => item.scrambled
+    :stepping => item.linear
+  }
+}
+
 // The items from `start` up to `end`. The last pass may be incomplete.
 pub data Run { start: Int, end: Int, period: Int, kind: Kind }
 
@@ -17,16 +24,13 @@ pub fn Run.passes(self) -> Int { (@end - @start) / @period }
 
 // Returns each run that can't be made longer, unless it only groups the passes of another. So the
 // same items may be a run at two periods, since a repeat may be able to play only one of them.
-//
-// Each item has a linear fingerprint, for finding steps. Some numbers always share one of those, so
-// it also has an identity, which alone decides what repeats exactly.
-pub fn find(identities: [Fingerprint], linear: [Fingerprint]) -> List<Run> {
+pub fn find(items: [Fingerprints]) -> List<Run> {
   var found = Map<(Int, Int), List<Run>>()
 
   // Exact runs come first, so that no step that's a false match can hide one.
   for kind in Kind.all {
-    prefixes = Prefixes(if kind is :exact { identities } else { linear })
-    for period in 1..=identities.size / 2 {
+    prefixes = Prefixes(items, kind)
+    for period in 1..=items.size / 2 {
       prefixes.each_run(period, kind, run => {
         edit same_items = found.get_or_insert((run.start, run.end), [])
         if not same_items.any(other => period % other.period == 0) { same_items.push(run) }
@@ -42,10 +46,10 @@ type Prefixes { sums: List<Fingerprint>, powers: List<Fingerprint> }
 
 const base: Fingerprint = 0x0b5a_d4ec_eda1_ce2b
 
-fn Prefixes.new(items: [Fingerprint]) -> Prefixes {
+fn Prefixes.new(items: [Fingerprints], kind: Kind) -> Prefixes {
   var sums: List<Fingerprint> = [0], powers: List<Fingerprint> = [1]
   for index, item in items {
-    sums.push(add(multiply(sums[index], base), item))
+    sums.push(add(multiply(sums[index], base), kind.fingerprint_of(item)))
     powers.push(multiply(powers[index], base))
   }
 

@@ -33,7 +33,7 @@ fn agrees_at(items: [Int], at: Int, period: Int, kind: Kind) -> Bool {
 
 fn runs_in(items: [Int]) -> Set<Run> {
   prints = items.map(item => Fingerprint(item))
-  Set.of(find(prints, prints))
+  Set.of(find(prints.map(print => Fingerprints { linear: print, scrambled: print })))
 }
 
 test "a run is found with its whole extent and its shortest period" {

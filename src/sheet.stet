@@ -1,6 +1,6 @@
 // A recording's rows while they're being folded, and which stretches of them can be a repeat.
 import big { Integer }
-import ./fingerprint { Fingerprint }
+import ./fingerprint { Fingerprint, Fingerprints }
 import ./recording { Recording, Row }
 
 // One setting's value in one row. It's relative if a repeat around the row steps it, and then it
@@ -18,9 +18,8 @@ pub fn Loop.end(self) -> Int { @start + @period * @count }
 pub type Sheet {
   pub readonly settings: [Text],
   pub readonly rows: [Row],
-  pub readonly fingerprints: List<Fingerprint>,  // of each row, with which cells are relative
-  pub readonly identities: List<Fingerprint>,    // the same, but not linear in the values
-  relative_cells: List<Bool>,                    // row by row
+  pub readonly fingerprints: List<Fingerprints>,  // of each row, marked for its relative cells
+  relative_cells: List<Bool>,                     // row by row
 }
 
 pub fn Sheet.new(recording: Recording) -> Sheet {
@@ -28,20 +27,20 @@ pub fn Sheet.new(recording: Recording) -> Sheet {
   Sheet {
     settings: recording.settings,
     rows: recording.rows,
-    fingerprints: recording.rows.map(row => row_fingerprint(row, weights)),
-    identities: recording.rows.map(row => fingerprint.of_label(row.line())),
+    fingerprints: recording.rows.map(row => row_fingerprints(row, weights)),
     relative_cells: List.filled(recording.rows.size * recording.settings.size, false),
   }
 }
 
-// It's linear in the values, which may step, but not in the pattern or the frames, which can't.
-fn row_fingerprint(row: Row, weights: [Fingerprint]) -> Fingerprint {
+// The linear one is linear in the values, which may step, but not in the pattern or the frames,
+// which can't.
+fn row_fingerprints(row: Row, weights: [Fingerprint]) -> Fingerprints {
   var sum = fingerprint.of_label("{row.pattern},{row.frames}")
   for setting, value in row.values {
     sum = fingerprint.add(sum, fingerprint.multiply(weights[setting], fingerprint.of_number(value)))
   }
 
-  sum
+  Fingerprints { linear: sum, scrambled: fingerprint.of_label(row.line()) }
 }
 
 pub fn Sheet.is_relative(self, row: Int, setting: Int) -> Bool {
@@ -66,7 +65,7 @@ pub fn Sheet.loop_at(self, start: Int, period: Int, count: Int) -> Loop? {
   require count >= 2
 
   // This comes first because it's what turns a run down, and usually within a few rows. The rest
-  // reads every row, and only fails if different rows have the same fingerprint.
+  // reads every row, and only fails if the fingerprints that found the run collided.
   found = Loop { start, period, count, ramps: try @ramps(start, period) }
 
   for row in start..found.end() - period {
@@ -133,8 +132,7 @@ pub fn Sheet.enter(edit self, passes: Loop) {
       if @is_relative(row, setting) or @rise(row, passes.period, setting).is_zero() { continue }
 
       @relative_cells[row * @settings.size + setting] = true
-      @fingerprints[row] = fingerprint.add(@fingerprints[row], mark)
-      @identities[row] = fingerprint.add(@identities[row], mark)
+      @fingerprints[row].add_mark(mark)
     }
   }
 }

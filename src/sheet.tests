@@ -33,6 +33,7 @@ test "rows that an outer loop steps don't repeat rows that it leaves alone" {
 
   sheet.enter(sheet.loop_at(0, 2, 3) else panic("the second row of each pass steps"))
   expect not sheet.is_relative(0, 0) and sheet.is_relative(1, 0)
-  expect sheet.step_of(1, 2) == "no loop" and sheet.fingerprints[0] != sheet.fingerprints[1]
-  expect sheet.identities[0] != sheet.identities[1]
+  expect sheet.step_of(1, 2) == "no loop"
+  expect sheet.fingerprints[0].linear != sheet.fingerprints[1].linear
+  expect sheet.fingerprints[0].scrambled != sheet.fingerprints[1].scrambled
 }

@@ -6,6 +6,7 @@ import big { Nat }
 import ./meaning { unrolled }
 import ./plan { Plan }
 import ./split/counts { Counts }
+import ./split/graph { Graph, UseId }
 import ./split/uses { BlockId, Columns, Point, Use }
 import ./tally { Line }
 import ./totals { total_of }
@@ -14,18 +15,10 @@ pub const max_lines = 100_000
 
 const one = Nat.from_u64(1)
 
-// A block that's played. A use is given by its position in `Splitter.uses`.
-type Summary {
-  start: Point,
-  uses: Deque<Size> = Deque(),  // that haven't been followed yet
-  missing: Size = 0,            // how many uses have yet to be added to its tallies
-  users: Set<Size> = Set(),     // the uses of this block that still need its tallies
-}
-
 type Splitter {
   columns: Columns,
-  summaries: Map<BlockId, Summary> = Map(),
-  uses: Map<Use, Nat> = Map(),  // how many copies there are of each
+  graph: Graph,
+  to_follow: List<Deque<UseId>>,  // by block
   hosts: Map<List<(Use, Nat)>, BlockId> = Map(),  // the first block that's used in each way
   kept: Set<BlockId> = Set(),  // the blocks whose large tallies wait to be used again
   counts: Counts,
@@ -79,39 +72,45 @@ fn adds_up(lines: [(Line, Nat)], by_pattern: Map<Text, Nat>) -> Bool {
 }
 
 fn find_lines(plan: Plan, settings: [Size], limit: Size) -> List<(Line, Nat)> {
-  var splitter = Splitter { columns: Map(), counts: Counts(limit) }
-  for column, setting in settings { splitter.columns[setting] = column }
+  var columns = Columns()
+  for column, setting in settings { columns[setting] = column }
 
   whole_test = BlockId(plan.blocks.size - 1)
   values = settings.map(setting => plan.settings[setting].initial)
   start = Point { values, others: List.filled(settings.size, Nat.zero()) }
-  splitter.summaries[whole_test] = Summary { start }
+  to_follow = List.filled(plan.blocks.size, Deque<UseId>())
+  var splitter = Splitter {
+    columns,
+    graph: Graph(whole_test, start),
+    to_follow,
+    counts: Counts(limit),
+  }
 
-  // Only later blocks repeat a block, so all of its starts are known by the time that it's reached.
+  // Only later blocks repeat a block, so all of its uses are known by the time that it's reached.
   for block in reverse BlockId(0)..=whole_test {
-    if splitter.summaries.has(block) { splitter.read_block(plan, block) }
+    if splitter.graph.is_played(block) { splitter.read_block(plan, block) }
   }
 
   splitter.add_all_uses(whole_test)
   splitter.counts.entries(whole_test, start)
 }
 
-// Tallies a block's own shows, and lists its repeats.
+// Counts a block's own shows, and lists its repeats as uses.
 fn Splitter.read_block(edit self, plan: Plan, block: BlockId) {
   home = @find_home(block)
-  var point = copy @summaries[block].start, uses = Set<Size>()
+  var point = copy @graph.start(block), repeats = Set<UseId>()
   for item in plan.blocks[Int(block)].items {
     match item {
       :show(pattern, frames) => @counts.add_show(home.owner, point, pattern, frames.mul(home.plays))
       :change(change) => point.apply(change, @columns)
       :repeat(repeat) => if not plan.length_of(item).is_zero() {
         use = Use(repeat, home.owner, point, @columns)
-        uses.add(@note_use(use, home.plays.mul(if use.is_ramp() { one } else { repeat.count })))
+        repeats.add(@graph.add(use, home.plays.mul(if use.is_ramp() { one } else { repeat.count })))
       }
     }
   }
 
-  for number in reverse uses.into_list() { @summaries[home.follower].uses.push_front(number) }
+  for id in reverse repeats.into_list() { @to_follow[Int(home.follower)].push_front(id) }
 }
 
 // A block's items are counted `plays` times in the tallies of `owner`. Its uses are followed along
@@ -121,80 +120,44 @@ data Home { owner: BlockId, plays: Nat, follower: BlockId }
 // A block whose plays are all alike is counted in its owner. Any other is counted in the first
 // block that's used in the same ways, or in a multiple of them.
 fn Splitter.find_home(edit self, block: BlockId) -> Home {
-  numbers = @summaries[block].users.keys()
+  ids = @graph.pending(block).keys()
 
   // A count of many digits is left to multiply the finished tallies, since it slows each sum.
-  if numbers.is_empty() or @uses.value_at(numbers[0]).bit_length() > 128 {
+  if ids.is_empty() or @graph.pending(block)[ids[0]].bit_length() > 128 {
     return Home { owner: block, plays: one, follower: block }
   }
 
-  if numbers is [number] and not @uses.key_at(number).is_ramp() {
-    plays = @take_copies(number) else panic("a block is read before it's counted")
-    return Home { owner: @uses.key_at(number).owner, plays, follower: block }
+  if ids is [id] and not @graph.use(id).is_ramp() {
+    plays = @graph.take_copies(id) else panic("a block is read before it's counted")
+    return Home { owner: @graph.use(id).owner, plays, follower: block }
   }
 
-  var plays = Nat.zero()
-  for number in numbers { plays = plays.gcd(@uses.value_at(number)) }
-  for number in numbers {
-    edit copies = @uses.value_at(number)
-    copies = copies.div_rem(plays)?.quotient else panic("a use has a copy")
-  }
-
-  ways = numbers.map(number => (Use { ..@uses.key_at(number), body: 0 }, @uses.value_at(number)))
+  plays = @graph.take_common_factor(block)
+  ways = @graph.pending(block).map((id, copies) => (Use { ..@graph.use(id), body: 0 }, copies))
   host = @hosts.get_or_insert(ways, block)
   if host != block {
-    for number in numbers { _ = @take_copies(number) }
+    for id in ids { _ = @graph.take_copies(id) }
   }
 
   Home { owner: host, plays, follower: host }
-}
-
-// Adds copies of a use, and returns its position.
-fn Splitter.note_use(edit self, use: Use, copies: Nat) -> Size {
-  number = @uses.position_or_insert(use, Nat.zero())
-  edit total = @uses.value_at(number)
-  is_new = total.is_zero()
-  total = total.add(copies)
-  if is_new {
-    @note_starts(use)
-    @summaries[use.body].users.add(number)
-    @summaries[use.owner].missing += 1
-  }
-
-  number
-}
-
-// Marks a use as counted, and returns its copies. Returns none if it's been counted already.
-fn Splitter.take_copies(edit self, number: Size) -> Nat? {
-  (owner, body) = (@uses.key_at(number).owner, @uses.key_at(number).body)
-  if not @summaries[body].users.swap_remove(number) { return none }
-
-  @summaries[owner].missing -= 1
-  replace(edit @uses.value_at(number), Nat.zero())
-}
-
-// The first use of a block gives the play that's tallied. Each may start it at other values too.
-fn Splitter.note_starts(edit self, use: Use) {
-  edit body = @summaries.get_or_insert(use.body, Summary { start: use.first_pass })
-  body.start.add_starts(use)
 }
 
 // This goes depth first, so that few tallies are waiting to be used at any time.
 fn Splitter.add_all_uses(edit self, whole_test: BlockId) {
   var unfinished: List<BlockId> = [whole_test]
   while unfinished.last() is some(block) {
-    number = @summaries[block].uses.pop_back() else {
+    id = @to_follow[Int(block)].pop_back() else {
       _ = unfinished.pop()
       continue
     }
 
-    body = @uses.key_at(number).body
-    if @summaries[body].uses.is_empty() {
-      @add_use(number)
+    body = @graph.use(id).body
+    if @to_follow[Int(body)].is_empty() {
+      @add_use(id)
       @keep_or_hand_on(body)
     } else {
       unfinished.push(body)
-      @summaries[block].uses.push_back(number)
+      @to_follow[Int(block)].push_back(id)
     }
   }
 }
@@ -207,25 +170,25 @@ fn Splitter.keep_or_hand_on(edit self, block: BlockId) {
   while complete.pop() is some(body) {
     if not @counts.has_large_tally(body) { continue }
 
-    if @summaries[body].users.size > @kept.size {
+    if @graph.pending(body).size > @kept.size {
       @kept.add(body)
       continue
     }
 
-    for number in @summaries[body].users.keys() {
-      @add_use(number)
-      owner = @uses.key_at(number).owner
-      if @summaries[owner].missing == 0 { complete.push(owner) }
+    for id in @graph.pending(body).keys() {
+      @add_use(id)
+      owner = @graph.use(id).owner
+      if @graph.is_complete(owner) { complete.push(owner) }
     }
   }
 }
 
-// Adds a repeat's frames to its owner's tallies, unless they're there. Its body has to be complete.
-fn Splitter.add_use(edit self, number: Size) {
-  copies = @take_copies(number) else return
-  use = @uses.key_at(number)
-  body = @summaries[use.body]
-  if body.users.is_empty() { _ = @kept.swap_remove(use.body) }
+// Adds a use's frames to its owner's tallies, unless they're there. Its body has to be complete.
+fn Splitter.add_use(edit self, id: UseId) {
+  copies = @graph.take_copies(id) else return
+  use = @graph.use(id)
+  is_last = @graph.pending(use.body).is_empty()
+  if is_last { _ = @kept.swap_remove(use.body) }
 
-  @counts.add_use(use, copies, body.start, is_last: body.users.is_empty())
+  @counts.add_use(use, copies, @graph.start(use.body), is_last)
 }

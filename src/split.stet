@@ -7,6 +7,7 @@ import ./meaning { unrolled }
 import ./plan { Plan }
 import ./split/counts { Counts }
 import ./split/graph { Graph, UseId }
+import ./split/sharing { Assignment, Pools }
 import ./split/uses { BlockId, Columns, Point, Use }
 import ./tally { Line }
 import ./totals { total_of }
@@ -19,7 +20,7 @@ type Splitter {
   columns: Columns,
   graph: Graph,
   to_follow: List<Deque<UseId>>,  // by block
-  hosts: Map<List<(Use, Nat)>, BlockId> = Map(),  // the first block that's used in each way
+  pools: Pools = Pools(),
   kept: Set<BlockId> = Set(),  // the blocks whose large tallies wait to be used again
   counts: Counts,
 }
@@ -97,49 +98,21 @@ fn find_lines(plan: Plan, settings: [Size], limit: Size) -> List<(Line, Nat)> {
 
 // Counts a block's own shows, and lists its repeats as uses.
 fn Splitter.read_block(edit self, plan: Plan, block: BlockId) {
-  home = @find_home(block)
+  Assignment { strategy, owner, plays } = sharing.assign_owner(block, edit @graph, edit @pools)
   var point = copy @graph.start(block), repeats = Set<UseId>()
   for item in plan.blocks[Int(block)].items {
     match item {
-      :show(pattern, frames) => @counts.add_show(home.owner, point, pattern, frames.mul(home.plays))
+      :show(pattern, frames) => @counts.add_show(owner, point, pattern, frames.mul(plays))
       :change(change) => point.apply(change, @columns)
       :repeat(repeat) => if not plan.length_of(item).is_zero() {
-        use = Use(repeat, home.owner, point, @columns)
-        repeats.add(@graph.add(use, home.plays.mul(if use.is_ramp() { one } else { repeat.count })))
+        use = Use(repeat, owner, point, @columns)
+        repeats.add(@graph.add(use, plays.mul(if use.is_ramp() { one } else { repeat.count })))
       }
     }
   }
 
-  for id in reverse repeats.into_list() { @to_follow[Int(home.follower)].push_front(id) }
-}
-
-// A block's items are counted `plays` times in the tallies of `owner`. Its uses are followed along
-// with those of `follower`.
-data Home { owner: BlockId, plays: Nat, follower: BlockId }
-
-// A block whose plays are all alike is counted in its owner. Any other is counted in the first
-// block that's used in the same ways, or in a multiple of them.
-fn Splitter.find_home(edit self, block: BlockId) -> Home {
-  ids = @graph.pending(block).keys()
-
-  // A count of many digits is left to multiply the finished tallies, since it slows each sum.
-  if ids.is_empty() or @graph.pending(block)[ids[0]].bit_length() > 128 {
-    return Home { owner: block, plays: one, follower: block }
-  }
-
-  if ids is [id] and not @graph.use(id).is_ramp() {
-    plays = @graph.take_copies(id) else panic("a block is read before it's counted")
-    return Home { owner: @graph.use(id).owner, plays, follower: block }
-  }
-
-  plays = @graph.take_common_factor(block)
-  ways = @graph.pending(block).map((id, copies) => (Use { ..@graph.use(id), body: 0 }, copies))
-  host = @hosts.get_or_insert(ways, block)
-  if host != block {
-    for id in ids { _ = @graph.take_copies(id) }
-  }
-
-  Home { owner: host, plays, follower: host }
+  listed_under = if strategy is :pooled { owner } else { block }
+  for id in reverse repeats.into_list() { @to_follow[Int(listed_under)].push_front(id) }
 }
 
 // This goes depth first, so that few tallies are waiting to be used at any time.

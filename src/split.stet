@@ -1,12 +1,19 @@
 // Adds up the frames for each combination of a pattern and some settings' values.
 //
-// Blocks share tallies where they can, so that runs which play the same lines are counted together,
-// whatever braces are around them.
+// Each block is read once, however often it's played. Its shows go straight into the tallies of its
+// owner, which is the block itself unless it shares another's. Its repeats become uses, which are
+// counted once all the blocks have been read. Each part of that has a module in split/:
+// - uses says what a repeat does to the settings that the table is split by.
+// - graph keeps the uses that have yet to be counted.
+// - sharing gives each block its owner, which saves time.
+// - order decides when each use is counted, which saves memory.
+// - counts keeps the tallies, and adds shows and uses to them.
 import big { Nat }
 import ./meaning { unrolled }
 import ./plan { Plan }
 import ./split/counts { Counts }
 import ./split/graph { Graph, UseId }
+import ./split/order { Walk }
 import ./split/sharing { Assignment, Pools }
 import ./split/uses { BlockId, Columns, Point, Use }
 import ./tally { Line }
@@ -15,15 +22,6 @@ import ./totals { total_of }
 pub const max_lines = 100_000
 
 const one = Nat.from_u64(1)
-
-type Splitter {
-  columns: Columns,
-  graph: Graph,
-  to_follow: List<Deque<UseId>>,  // by block
-  pools: Pools = Pools(),
-  kept: Set<BlockId> = Set(),  // the blocks whose large tallies wait to be used again
-  counts: Counts,
-}
 
 // What the table of patterns shows: each pattern's total, and the lines that it's split into, with
 // their frames, in no particular order.
@@ -72,6 +70,8 @@ fn adds_up(lines: [(Line, Nat)], by_pattern: Map<Text, Nat>) -> Bool {
   left.all((_, total) => total.is_zero())
 }
 
+type Splitter { columns: Columns, graph: Graph, pools: Pools, walk: Walk, counts: Counts }
+
 fn find_lines(plan: Plan, settings: [Size], limit: Size) -> List<(Line, Nat)> {
   var columns = Columns()
   for column, setting in settings { columns[setting] = column }
@@ -79,11 +79,11 @@ fn find_lines(plan: Plan, settings: [Size], limit: Size) -> List<(Line, Nat)> {
   whole_test = BlockId(plan.blocks.size - 1)
   values = settings.map(setting => plan.settings[setting].initial)
   start = Point { values, others: List.filled(settings.size, Nat.zero()) }
-  to_follow = List.filled(plan.blocks.size, Deque<UseId>())
   var splitter = Splitter {
     columns,
     graph: Graph(whole_test, start),
-    to_follow,
+    pools: Pools(),
+    walk: Walk(plan.blocks.size),
     counts: Counts(limit),
   }
 
@@ -92,13 +92,15 @@ fn find_lines(plan: Plan, settings: [Size], limit: Size) -> List<(Line, Nat)> {
     if splitter.graph.is_played(block) { splitter.read_block(plan, block) }
   }
 
-  splitter.add_all_uses(whole_test)
+  ids = (take splitter.walk).depth_first(splitter.graph, whole_test)
+  order.count_uses(ids, edit splitter.graph, edit splitter.counts)
   splitter.counts.entries(whole_test, start)
 }
 
 // Counts a block's own shows, and lists its repeats as uses.
 fn Splitter.read_block(edit self, plan: Plan, block: BlockId) {
-  Assignment { strategy, owner, plays } = sharing.assign_owner(block, edit @graph, edit @pools)
+  assignment = sharing.assign_owner(block, edit @graph, edit @pools)
+  Assignment { owner, plays, .. } = assignment
   var point = copy @graph.start(block), repeats = Set<UseId>()
   for item in plan.blocks[Int(block)].items {
     match item {
@@ -111,57 +113,5 @@ fn Splitter.read_block(edit self, plan: Plan, block: BlockId) {
     }
   }
 
-  listed_under = if strategy is :pooled { owner } else { block }
-  for id in reverse repeats.into_list() { @to_follow[Int(listed_under)].push_front(id) }
-}
-
-// This goes depth first, so that few tallies are waiting to be used at any time.
-fn Splitter.add_all_uses(edit self, whole_test: BlockId) {
-  var unfinished: List<BlockId> = [whole_test]
-  while unfinished.last() is some(block) {
-    id = @to_follow[Int(block)].pop_back() else {
-      _ = unfinished.pop()
-      continue
-    }
-
-    body = @graph.use(id).body
-    if @to_follow[Int(body)].is_empty() {
-      @add_use(id)
-      @keep_or_hand_on(body)
-    } else {
-      unfinished.push(body)
-      @to_follow[Int(block)].push_back(id)
-    }
-  }
-}
-
-// A complete block's tallies can wait for its other users, or be added to them all now and dropped.
-// That may start a tally in each owner, so it's only done once as many blocks are waiting already.
-// Then one sweep waits for a thousand days, but the days don't all wait to be played again.
-fn Splitter.keep_or_hand_on(edit self, block: BlockId) {
-  var complete: List<BlockId> = [block]
-  while complete.pop() is some(body) {
-    if not @counts.has_large_tally(body) { continue }
-
-    if @graph.pending(body).size > @kept.size {
-      @kept.add(body)
-      continue
-    }
-
-    for id in @graph.pending(body).keys() {
-      @add_use(id)
-      owner = @graph.use(id).owner
-      if @graph.is_complete(owner) { complete.push(owner) }
-    }
-  }
-}
-
-// Adds a use's frames to its owner's tallies, unless they're there. Its body has to be complete.
-fn Splitter.add_use(edit self, id: UseId) {
-  copies = @graph.take_copies(id) else return
-  use = @graph.use(id)
-  is_last = @graph.pending(use.body).is_empty()
-  if is_last { _ = @kept.swap_remove(use.body) }
-
-  @counts.add_use(use, copies, @graph.start(use.body), is_last)
+  @walk.add_block(block, assignment, repeats.into_list())
 }

@@ -43,7 +43,7 @@
   Shares are rounded, so they may not add up to 100%.
 - A window's START and END become frames before they're compared with the length or each other. So a
   time that's less than a frame past the end of the test means the end.
-- Only the lines that would be printed count toward a split's limit. Without `--by` there's no limit.
+- Only lines that would be printed count toward a split's limit. Without `--by` there's no limit.
 
 ### Recordings
 - `expand` writes a row for each `show`, and never merges rows.

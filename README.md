@@ -1,10 +1,28 @@
 # panelseq
 
-A command for the aging tests of display panels. It reads a test that's written as nested repeats,
-and reports its length, the state at any frame and the time spent on each pattern, without unrolling
-it. It also folds a flat recording back into nested repeats.
+Display panels go through aging tests that cycle through colors, brightness levels and rests for
+hundreds of hours. `panelseq` is a command for engineers who write those tests as nested repeats.
+It reports a test's length, the state at any frame and the time spent on each pattern, without
+unrolling the repeats. It also folds a flat recording of a test back into nested repeats.
 
-Build it with `stet build -o tmp/panelseq`, and put that file on your PATH.
+## Building and running it
+You need the Stet toolchain. Run these in this folder, to build the command and put it on your PATH.
+
+```sh
+stet build -o tmp/panelseq
+export PATH="$PWD/tmp:$PATH"
+```
+
+Then give it a test. This one shows white for 45 seconds and rests for 15, a thousand times over.
+
+```console
+$ echo 'rate 60; repeat 1000 { show white 45s; rest 15s }' | panelseq patterns -
+pattern   frames   share          time
+white    2700000  75.00%  12:30:00.000
+rest      900000  25.00%   4:10:00.000
+```
+
+There are five commands.
 
 | Command | What it prints |
 |-|-|
@@ -155,7 +173,8 @@ lowest values first, and the first named setting decides first. A split of more 
 is refused, so narrow the window or split by another setting.
 
 ## Recordings
-A recording is CSV, with a row for each stretch of frames and a column for each setting.
+A recording is CSV, with a row for each stretch of frames and a column for each setting. Its lines
+end with LF or CR LF, and not with CR alone.
 
 ```console
 $ cat examples/log.csv
@@ -225,6 +244,7 @@ that length stays in frames. One frame at rate 60 is 16.66… ms, and is still w
 - A split of 100,000 lines takes about 0.1 s. A block's lines are gone through again for each repeat
   or `run` that uses them differently, so 1,000 runs of a 65,536-level sweep take about 15 s if each
   starts at another level. Runs that play the same levels are counted together, in braces or not.
+  The exception is a block that's played 2^128 times or more, whose runs may be counted apart.
 - A split of that size by one setting takes 30 to 70 MB, plus 1 or 2 KB for each block in the file.
   More tables wait in memory if many large sequences are each played at many different levels. For
   60 sequences of 65,536 lines, at 30 levels each, that's 400 MB.
@@ -234,64 +254,25 @@ that length stays in frames. One frame at rate 60 is 16.66… ms, and is still w
   it, and sets it in some of its plays but not in others. A file that's built to do that takes under
   a second with 16 such settings, and 20 s with 20.
 
-## What's proved and what's tested
-**Proved.** These compare an answer with the fully unrolled test, which src/meaning.stet defines.
-They start once the file has been parsed, and hold whenever an answer is given. Parsing the file and
-wording the answer are only tested, as listed further down.
-- The length is the number of frames in the unrolled test.
-- `at` finds a frame's pattern and settings, its place in its `show`, and each pass and `run` that
-  it's inside. It says that there's no such frame only if the test has ended.
-- Each pattern's total is the number of frames that show it.
-- A window has exactly the patterns and settings of the frames from START up to END, so its totals
-  count just those frames, and windows that meet add up. Once START and END are frames, the window
-  is refused only if they're out of order or beyond the length.
-- `expand` prints the header and a row for each `show` that's played, and nothing else. Holding each
-  row for its frames gives the patterns and settings of the unrolled test.
-- A setting has its outer value again after each block, whether a `set`, an `add`, a `from` or a
-  `step` changed it there.
-- A stepped setting starts the first pass at its `from`, or else at its outer value. Each later pass
-  starts one step further on.
+## What's proved and what's only tested
+The proofs compare an answer with the fully unrolled test, which src/meaning.stet defines. They
+start once the file has been parsed, and hold whenever an answer is given. They show that the
+length, the state at a frame, each pattern's total and the rows that `expand` prints are those of
+that test, and that a window has exactly its frames, so windows that meet add up. A setting is
+proved to rise by its step on each pass, and to have its outer value again after each block. It's
+also proved that a whole number is read as the value of its digits, and that an accepted recording
+is written back as the same text, apart from line ends and a byte-order mark. So is the arithmetic
+on times: a time becomes the right count of whole frames, the time that's worked out for printing
+leads back to the same frame, and each one that `fold --rate` works out is exact.
 
-These are proved of the code that reads the input.
-- A recording that's accepted is written back as the same text, apart from its line ends and
-  byte-order mark. If its lines all end with LF and it has no such mark, that's the same bytes.
-- A whole number in a sequence file is read as the value of its digits, or refused. One that's
-  written plainly is always read, however long it is, both there and in a recording.
+Two answers are checked on every run, by checks that are proved. A fold has to expand to its
+recording, and a split's lines have to add up to each pattern's total. If either check failed, the
+command would crash and print no answer.
 
-These are proved of the arithmetic on times. Reading a time or a rate is only tested.
-- A time becomes the right count of whole frames, and any time that's left over is noticed.
-- The time that's worked out for printing a frame or a length becomes that same frame or length
-  again, at every rate. Writing its digits, and how many decimals it has, are only tested.
-- The time that `fold --rate` works out for a length is exactly as long as its frames, and is in the
-  largest of `h`, `m`, `s` and `ms` that gives a whole number. It finds one whenever there is one.
-
-**Checked on every run:** `fold` parses and plays its own output, with or without `--rate`, and
-prints it only if that gives the recording. The check itself is proved: if it passes, `expand`
-prints the recording's text for that output, with LF line ends and no byte-order mark. If it didn't
-pass, `fold` would crash and print no sequence.
-
-A split is printed only if each pattern's lines add up to that pattern's proved total, and would
-crash otherwise. That check is proved too. Which line a frame goes under is only tested.
-
-**Only tested:**
-- Parsing a sequence file: splitting it into lines, comments and words, which statements and blocks
-  those make, their line numbers, and reading times, clock times and rates. Generated sequences are
-  compared with a plain model that unrolls everything, and times with plain arithmetic.
-- A split's values, the frames of each line, and that it's refused exactly when it has too many
-  lines. Splits of generated sequences and windows are compared with the model, or with the
-  expansion where sequences share others.
-- That a split's memory and steps stay small when runs are put in blocks, or played again a few
-  times. Generated plans are split under fixed limits.
-- That a mistake is refused, and with the right line. Bad lines are put into generated files.
-- The wording of `length`, `at` and `patterns`, including the range of frames, clock times,
-  percentages and order. It's compared with the model, or with plain arithmetic.
-- Reading the file and the command line, and handing each command's answer to the code that prints.
-- That a good file gets an answer, with no crash, and that `expand` comes to an end.
-- That `fold` warns of a missing line end. Generated recordings are cut at every byte.
-- That `fold` finds the loops, leaves no identical stretches outside a repeat, and always passes its
-  check. It searches by 61-bit fingerprints, so a log that's built against those could hide a loop.
-- That `fold --rate` prints the rate as it was typed and each time that was worked out, and changes
-  nothing else. Folds of generated recordings are compared with and without it.
-- That `fold` stays quick on regular and noisy logs, on cycles that slip partway, and on wide logs.
-- That nothing is unrolled, in one file with 200,000 levels of nesting and another with 10^10000
-  frames. Windows and splits are tried at those sizes too, and with trillions of overlapping passes.
+The rest is only tested, mostly on generated inputs, against plain arithmetic or a model that
+unrolls everything. That includes reading the command line, sequence files, times and rates,
+refusing a mistake with its line, and wording the warning and the answers, down to the digits of a
+time. It includes which line of a split a frame goes under, the limit on those lines, and that
+`fold` finds the loops. (It searches by 61-bit fingerprints, so a log that's built against those
+could hide one.) It's also only tested that a good file gets an answer with no crash, that nothing
+is unrolled to get a length, a frame or a table, and that splits and folds stay quick.

@@ -255,15 +255,15 @@ that length stays in frames. One frame at rate 60 is 16.66… ms, and is still w
   a second with 16 such settings, and 20 s with 20.
 
 ## What's proved and what's only tested
-The proofs compare an answer with the fully unrolled test, which src/meaning.stet defines. They
+The main proofs compare an answer with the fully unrolled test, which src/meaning.stet defines. They
 start once the file has been parsed, and hold whenever an answer is given. They show that the
-length, the state at a frame, each pattern's total and the rows that `expand` prints are those of
-that test, and that a window has exactly its frames, so windows that meet add up. A setting is
-proved to rise by its step on each pass, and to have its outer value again after each block. It's
-also proved that a whole number is read as the value of its digits, and that an accepted recording
-is written back as the same text, apart from line ends and a byte-order mark. So is the arithmetic
-on times: a time becomes the right count of whole frames, the time that's worked out for printing
-leads back to the same frame, and each one that `fold --rate` works out is exact.
+length, the state at a frame, each pattern's total and the rows of `expand` are those of that test,
+and that a window has exactly its frames, so windows that meet add up. A stepped setting starts each
+pass one step further on, and every setting has its outer value again after a block. It's also
+proved that a whole number in a file is read as the value of its digits or refused, and that an
+accepted recording is written back as the same text, apart from line ends and a byte-order mark. The
+arithmetic on times is proved too: a time becomes the right count of whole frames, the time that's
+worked out for printing leads back to the same frame, and each that `fold --rate` finds is exact.
 
 Two answers are checked on every run, by checks that are proved. A fold has to expand to its
 recording, and a split's lines have to add up to each pattern's total. If either check failed, the
